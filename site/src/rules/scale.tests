@@ -1,0 +1,21 @@
+import ./scoring { points }
+
+expect stops.first() == 5 and stops.last() == 10_000_000
+expect position(5) == 0.0 and position(10_000_000) == 1.0
+expect in_words(999) == "hundreds" and in_words(1000) == "thousands"
+
+test "the stops rise, and a count between two of them gets full points from one" {
+  for i in 1..stops.size {
+    (low, high) = (stops[i - 1], stops[i])
+    expect low < high
+
+    // This is the first count that's too far above the lower stop.
+    missed = min(low * 10 / 9 + 1, high)
+    expect points(low, missed - 1) == 100 and points(high, missed) == 100
+  }
+}
+
+test "each power of ten takes the same length of the scale" {
+  power = 10.pow(each(1..=6))
+  expect (position(power * 10) - position(power)).is_near(30.0 / 185.0, 0.0001)
+}
