@@ -1,0 +1,27 @@
+import ./routine { scripted }
+
+// These lose 0, 75 and 50 points.
+fn three_bowls() -> List<Bowl> {
+  [
+    Bowl { routine: scripted(2, [:fold, :fold, :cut]), guess: 16 },
+    Bowl { routine: scripted(2, [:fold, :thirds, :thirds]), guess: 9 },
+    Bowl { routine: scripted(4, [:toss, :fold, :thirds]), guess: 24 },
+  ]
+}
+
+test "a move's trouble is the average loss over the times that it was made" {
+  // Folds are (0 + 0 + 75 + 50) / 4, and thirds are (75 + 75 + 50) / 3.
+  expect Move.all.map(move => trouble(three_bowls(), move)) == [32, 0, 67, 50, 0]
+  expect ranked(three_bowls()) == [:thirds, :toss, :fold, :cut, :join]
+}
+
+test "the two worst moves take turns as the special" {
+  expect next_special(three_bowls(), none) == :thirds
+  expect next_special(three_bowls(), :thirds) == :toss
+  expect next_special(three_bowls(), :toss) == :thirds
+}
+
+test "there's no special until a point has been lost" {
+  expect next_special([], none) is none
+  expect next_special(three_bowls()[..1], none) is none
+}
