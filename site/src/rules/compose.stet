@@ -3,7 +3,7 @@ import random { Rng }
 import ./routine { Handful, Move, Routine }
 
 // Any more would be a test of patience, and wouldn't fit along the graph.
-pub const most_moves = 26
+pub const most_moves = 30
 
 const attempts = 300
 
@@ -34,20 +34,24 @@ pub fn features(routine: Routine, move: Move) -> Bool {
   times >= 3 and times * 100 >= featured_share(move) * routine.moves.size
 }
 
+// A routine that's full of tosses may run out of moves before it reaches a high target. If every
+// attempt does, the largest is served.
 pub fn compose(order: Order, edit rng: Rng) -> Routine {
   claim if order.special is some(special) { features(result, special) }
 
+  var largest = drill(order.special else :fold)
   for _ in 0..attempts {
     routine = improvise(order, edit rng)
-    if fills(routine, order) { return routine }
+    if not has_right_moves(routine, order) { continue }
+    if routine.count() >= order.target { return routine }
+    if routine.count() > largest.count() { largest = routine }
   }
 
-  drill(order.special else :fold)
+  largest
 }
 
 // A routine with no special shows every move of its repertoire, so that each gets tried.
-fn fills(routine: Routine, order: Order) -> Bool {
-  if routine.count() < order.target { return false }
+fn has_right_moves(routine: Routine, order: Order) -> Bool {
   special = order.special else return order.repertoire.all(move => routine.moves.has(move))
   features(routine, special)
 }
@@ -72,7 +76,7 @@ fn weight(move: Move, routine: Routine, special: Move?) -> F64 {
   if special == :join and move == :toss { 2.0 * habit(move) } else { habit(move) }
 }
 
-// The cook falls back on three rounds of practice, if no attempt has filled the order.
+// The cook falls back on three rounds of practice, if no attempt has the right moves.
 fn drill(move: Move) -> Routine {
   claim features(result, move)
 

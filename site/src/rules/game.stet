@@ -1,0 +1,94 @@
+// A game, from its first routine to its final score.
+import random { Rng }
+import ./compose { features }
+import ./menu { courses, tasting_bowls }
+import ./routine { Move, Routine, Strands }
+import ./timing { Timeline, longest_frame }
+import ./trouble { Bowl, next_special }
+
+// A phase ignores buttons for this long, so that a double click doesn't rush through it.
+const settling_time = 400
+
+pub type Phase = watching | guessing | counting(guess: Strands) | reviewing | finished
+
+pub type Game {
+  rng: Rng,
+  // A bowl is added once it's been counted, so that the score can't spoil the count.
+  pub readonly served: List<Bowl> = [],
+  pub readonly round: Int = 0,
+  pub readonly routine: Routine,
+  pub readonly special: Move? = none,
+  pub readonly phase: Phase = :watching,
+  // The milliseconds since this phase began.
+  pub readonly elapsed: Int = 0,
+}
+  claim 0 <= @round < courses.size
+  // Each bowl is scored once, and against the routine that was played.
+  claim if @phase is :reviewing | :finished {
+    @served.size == @round + 1 and @served[@round].routine == @routine
+  } else {
+    @served.size == @round
+  }
+  claim if @special is some(special) { features(@routine, special) }
+
+pub fn Game.new(seed: Int) -> Game {
+  var rng = random.new(seed)
+  routine = courses[0].cook(none, edit rng)
+  Game { rng, routine }
+}
+
+pub fn Game.score(self) -> Int { @served.sum(bowl => Int(bowl.points())) }
+
+pub fn Game.is_last_round(self) -> Bool { @round == courses.size - 1 }
+
+pub fn Game.routine_timeline(self) -> Timeline { timing.of_routine(@routine, courses[@round].pace) }
+
+// The special of the bowl after the one that's being reviewed.
+pub fn Game.coming_special(self) -> Move? {
+  if @served.size < tasting_bowls { none } else { next_special(@served, @special) }
+}
+
+pub fn Game.tick(edit self, milliseconds: Int) {
+  claim @routine == old @routine and @elapsed <= max(old @elapsed + longest_frame, 0)
+
+  @elapsed += milliseconds.clamp(0, longest_frame)
+  match @phase {
+    :watching if @elapsed >= @routine_timeline().length() => (@phase, @elapsed) = (:guessing, 0)
+    :counting(_) if @elapsed >= timing.of_count(@routine.count()).length() => @finish_count()
+    else => {}
+  }
+}
+
+pub fn Game.guess(edit self, strands: Strands) {
+  // Nobody can guess early, or change a guess once the count has begun.
+  claim if old @phase == :guessing {
+    @phase == :counting(strands)
+  } else {
+    identical(self, old self)
+  }
+
+  if @phase == :guessing { (@phase, @elapsed) = (:counting(strands), 0) }
+}
+
+pub fn Game.finish_count(edit self) {
+  :counting(guess) = @phase else return
+  if @elapsed < settling_time { return }
+  @served.push(Bowl { routine: @routine, guess })
+  (@phase, @elapsed) = (:reviewing, 0)
+}
+
+pub fn Game.go_on(edit self) {
+  claim @served == old @served
+  claim if @round != old @round and @round >= 3 { @special == next_special(@served, old @special) }
+
+  if @phase != :reviewing or @elapsed < settling_time { return }
+  if @is_last_round() {
+    (@phase, @elapsed) = (:finished, 0)
+    return
+  }
+
+  @special = @coming_special()
+  @round += 1
+  @routine = courses[@round].cook(@special, edit @rng)
+  (@phase, @elapsed) = (:watching, 0)
+}

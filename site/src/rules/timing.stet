@@ -1,0 +1,44 @@
+// When each part of a routine or a count is on screen. Times are in milliseconds.
+import ./routine { Routine, Strands }
+import ./tally
+
+// A frame never moves time on by more than this, however late it is.
+pub const longest_frame = 250
+
+// How long a move takes. It's longer than any frame, so that no move goes unseen.
+pub type Pace = Int where longest_frame < it <= 5000
+
+// An opening, then some steps that all take the same time, and then a pause.
+pub data Timeline { opening: Int, steps: Int, step_time: Int, pause: Int } where step_time > 0
+
+// Each `progress` runs from 0 to 1.
+pub type Cue = opening(progress: F64) | step(index: Int, progress: F64) | pause
+
+pub fn of_routine(routine: Routine, pace: Pace) -> Timeline {
+  Timeline { opening: 2000, steps: routine.moves.size, step_time: pace, pause: 400 }
+}
+
+pub fn of_count(total: Strands) -> Timeline {
+  steps = tally.beats(total).size
+  Timeline { opening: 2200, steps, step_time: (5500 / steps).clamp(80, 170), pause: 1600 }
+}
+
+pub fn Timeline.length(self) -> Int { @opening + @steps * @step_time + @pause }
+
+pub fn Timeline.steps_begun(self, elapsed: Int) -> Int {
+  if elapsed < @opening { 0 } else { (elapsed - @opening) / @step_time + 1 }
+}
+
+pub fn Timeline.cue(self, elapsed: Int) -> Cue {
+  begun = @steps_begun(elapsed)
+  if begun == 0 { return :opening(F64(elapsed) / F64(@opening)) }
+  if begun > @steps { return :pause }
+  :step(begun - 1, F64((elapsed - @opening) % @step_time) / F64(@step_time))
+}
+
+pub proof fn no_frame_skips_a_move(routine: Routine, pace: Pace, before: Size, after: Size) {
+  require before <= after <= before + longest_frame
+
+  spec timeline = of_routine(routine, pace)
+  claim timeline.steps_begun(after) <= timeline.steps_begun(before) + 1
+}
