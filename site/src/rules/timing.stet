@@ -36,6 +36,15 @@ pub fn Timeline.cue(self, elapsed: Int) -> Cue {
   :step(begun - 1, F64((elapsed - @opening) % @step_time) / F64(@step_time))
 }
 
+// How many of `total` strands have been counted, this long into the count.
+pub fn counted_by(elapsed: Int, total: Strands) -> Int {
+  match of_count(total).cue(elapsed) {
+    :opening(_) => 0
+    :step(index, _) => tally.beats(total)[index].counted
+    :pause => total
+  }
+}
+
 pub proof fn no_frame_skips_a_move(routine: Routine, pace: Pace, before: Size, after: Size) {
   require before <= after <= before + longest_frame
 

@@ -1,0 +1,59 @@
+.page {
+  display: flex;
+  flex-direction: column;
+  max-width: 1180px;
+  min-height: min(100dvh, 1000px);
+  margin-inline: auto;
+  padding: 0 1rem 1rem;
+}
+
+header { display: flex; flex-wrap: wrap; gap: 0 1rem; align-items: center; min-height: 3.75rem; }
+h1 { margin-right: auto; font-size: 1.55rem; }
+h1 em { color: var(--truth); }
+
+.bowls { display: flex; gap: 5px; margin: 0; padding: 0; list-style: none; }
+
+.bowls li {
+  width: 36px;
+  height: 23px;
+  margin: 0;
+  border: 2px solid var(--rule);
+  border-radius: 3px 3px 18px 18px;
+  font-size: 0.75rem;
+  font-weight: 700;
+  line-height: 17px;
+  text-align: center;
+}
+
+.bowls .current { border-color: var(--truth); }
+.bowls .served { border-color: var(--dough); background: var(--dough); color: var(--night); }
+.score { min-width: 5.2rem; font-weight: 700; text-align: right; }
+
+main {
+  display: flex;
+  flex: 1;
+  flex-direction: column;
+  overflow: clip;
+  border: 1px solid var(--rule);
+  border-radius: 18px;
+  background: var(--panel);
+}
+
+/* Every panel fits this height, so that the picture above doesn't jump between them. */
+.dock {
+  display: grid;
+  grid-template-columns: minmax(0, 1fr);
+  align-content: center;
+  min-height: 11.5rem;
+  padding: 1rem 1.75rem;
+  outline: none;
+}
+
+@media (max-width: 720px) {
+  .page { padding: 0 0.5rem 0.5rem; }
+  header { gap: 0 0.5rem; padding: 0.25rem 0.25rem 0.5rem; }
+  h1 { font-size: 1.3rem; }
+  .bowls { flex: 1; gap: 3px; }
+  .bowls li { width: 32px; }
+  .dock { min-height: 17.5rem; padding: 0.9rem 1rem; }
+}

@@ -1,0 +1,53 @@
+import ../rules/scale { stops }
+import ../session
+
+const marks = [
+  (10, "10"), (100, "100"), (1000, "1,000"), (10_000, "10k"), (100_000, "100k"),
+  (1_000_000, "1M"), (10_000_000, "10M"),
+]
+
+pub view Guessing() {
+  // The slider starts at the bottom every time, where it suggests no answer.
+  var stop = 0
+  var has_moved = false
+  live strands = stops[@stop]
+
+  fn lock_in() {
+    if @has_moved { session.guess(@strands) }
+  }
+
+  <div class="panel">
+    <div class="spread">
+      <h2>"How many noodles now?"</h2>
+      <p class="reading">
+        <span class="figure gut">
+          if @has_moved { {@strands.with_commas()} } else { "?" }
+        </span>
+        <span class="muted">
+          if @has_moved { {scale.in_words(@strands)} } else { "slide to guess" }
+        </span>
+      </p>
+    </div>
+    <div class="spread">
+      <div class="scale">
+        <input
+          type="range"
+          aria-label="Your guess"
+          aria-valuetext="{@strands.with_commas()} strands"
+          min="0"
+          max={stops.size - 1}
+          autofocus
+          value={edit @stop}
+          on.input={@has_moved = true}
+          on.keydown.enter.prevent={lock_in()}
+        />
+        <div class="marks" aria-hidden="true">
+          for (count, label) in marks key count {
+            <span style.left="{100.0 * scale.position(count)}%">{label}</span>
+          }
+        </div>
+      </div>
+      <button class="primary" disabled={not @has_moved} on.click={lock_in()}>"Count them"</button>
+    </div>
+  </div>
+}

@@ -1,0 +1,31 @@
+import ../rules/trouble { Bowl }
+import ../rules/wording
+import ../session
+
+pub view Review(bowl: Bowl) {
+  live coming_special = session.current.coming_special()
+
+  <div class="spread">
+    <div class="words" id="verdict">
+      <h2>
+        <span class="truth">"{bowl.routine.count().with_commas()} noodles. "</span>
+        <span class="gut">"You guessed {bowl.guess.with_commas()}."</span>
+      </h2>
+      <p class="miss">
+        "That's {wording.miss(bowl.guess, bowl.routine.count())}, for "
+        <b>{bowl.points().with_noun("point", "points")}</b>
+        "."
+      </p>
+      if @coming_special is some(special) {
+        <p class="muted coming">
+          "The cook saw you slip on {special.plural}. Expect more of them."
+        </p>
+      }
+    </div>
+    <div class="buttons">
+      <button class="primary" aria-describedby="verdict" autofocus on.click={session.go_on()}>
+        if session.current.is_last_round() { "See the bill" } else { "Next bowl" }
+      </button>
+    </div>
+  </div>
+}

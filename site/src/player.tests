@@ -1,0 +1,65 @@
+// Helpers that play the page as a person would, knowing only what it shows.
+import test_tabs { BrowserTab, css, open_tab, wait }
+
+// The moves that were called out, and the strands in hand before the first and after each.
+pub data Seen { moves: List<Text>, counts: List<Int> }
+
+pub fn Seen.count(self) -> Int { @counts[@counts.size - 1] }
+
+pub fn start_game() -> BrowserTab {
+  tab = open_tab("/")
+  tab.set_frame_rate(4)
+  tab.click("Start cooking")
+  tab
+}
+
+// Follows a routine from its opening to its end, and does the arithmetic.
+pub fn watch(tab: BrowserTab) -> Seen {
+  var last_call = tab.texts(css(".figure"))[0], tray = 0
+  var held = last_call.words().list()[2].to_int() else panic("no opening in {last_call}")
+  var seen = Seen { moves: [], counts: [held] }
+  loop {
+    wait(250ms)
+    call = tab.texts(css(".figure"))[0]
+    if call == "?" { return seen }
+    if call == last_call or call == "Done!" { continue }
+    last_call = call
+    move =
+      call.strip_prefix("{seen.moves.size + 1}. ") else panic("a move was skipped before {call}")
+    (held, tray) = match move {
+      "Fold" | "Cut" => (held * 2, tray)
+      "Thirds" => (held * 3, tray)
+      "Toss" if held % 2 == 0 => (held / 2, tray + held / 2)
+      "Join" if tray > 0 => (held + tray, 0)
+      else => panic("can't {move} with {held} in hand and {tray} on the tray")
+    }
+
+    seen.moves.push(move)
+    seen.counts.push(held)
+  }
+}
+
+// Slider positions for round guesses. There are 30 to each power of ten.
+pub const ten = 5
+pub const hundred = 35
+pub const thousand = 65
+
+pub fn guess(tab: BrowserTab, position: Int) {
+  tab.type("Your guess", "{position}")
+  tab.click("Count them")
+}
+
+// Plays one bowl as far as its review.
+pub fn play_bowl(tab: BrowserTab, position: Int) -> Seen {
+  seen = watch(tab)
+  guess(tab, position)
+  wait(750ms)
+  tab.click("Skip")
+  wait(750ms)
+  seen
+}
+
+pub fn expected_points(guessed: Int, truth: Int) -> Int {
+  percent = if guessed < truth { guessed * 100 / truth } else { truth * 100 / guessed }
+  if percent < 90 { percent } else { 100 }
+}

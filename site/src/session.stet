@@ -1,0 +1,34 @@
+// The game that's being played, and the clock that moves it on.
+import ./rules/game { Game }
+import ./rules/routine { Strands }
+
+pub var current = Game(0)
+pub var has_begun = false
+
+// The game changes on every frame, so the panels follow just these parts of it.
+pub live phase = @current.phase
+pub live round = @current.round
+pub live served = @current.served
+
+pub fn begin() {
+  @current = Game(Random.below(1 << 48))
+  @has_begun = true
+}
+
+pub fn guess(strands: Strands) { @current.guess(strands) }
+
+pub fn skip_count() { @current.finish_count() }
+
+pub fn go_on() { @current.go_on() }
+
+// A hidden tab gets no frames, so the cook waits for a player who looks away.
+task keep_time {
+  run while @has_begun
+
+  var last_frame = (await Window.next_frame()).to_int_clamped()
+  loop {
+    now = (await Window.next_frame()).to_int_clamped()
+    @current.tick(now - last_frame)
+    last_frame = now
+  }
+}
