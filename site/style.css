@@ -17,7 +17,7 @@
 
 body { background: var(--night); color: var(--dough); }
 h1, h2, h3, p { margin: 0; }
-h2 { font-size: 1.6rem; line-height: 1.2; }
+h2 { font: 700 1.75rem/1.2 var(--font-heading); font-variant-numeric: lining-nums; }
 button { min-height: 2.75rem; padding-inline: 1.1rem; }
 button.primary { background: var(--truth); color: var(--night); font-weight: 700; padding-inline: 1.6rem; }
 
@@ -33,7 +33,7 @@ button.primary { background: var(--truth); color: var(--night); font-weight: 700
 .figure { font: 700 2.6rem/1.1 var(--font-heading); font-variant-numeric: lining-nums tabular-nums; }
 
 @media (max-width: 720px) {
-  h2 { font-size: 1.3rem; }
+  h2 { font-size: 1.35rem; }
   .spread { flex-direction: column; align-items: stretch; }
   .buttons > * { flex: 1 1 auto; }
 }

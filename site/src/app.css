@@ -5,6 +5,8 @@
   min-height: min(100dvh, 1000px);
   margin-inline: auto;
   padding: 0 1rem 1rem;
+  background: none;
+  color: var(--dough);
 }
 
 header { display: flex; flex-wrap: wrap; gap: 0 1rem; align-items: center; min-height: 3.75rem; }

@@ -5,6 +5,7 @@ import ./panels/watching { Watching }
 import ./panels/welcome { Welcome }
 import ./rules/menu { courses }
 import ./session
+import ./stage { Stage }
 
 view Page() {
   <div class="page dark">
@@ -13,6 +14,7 @@ view Page() {
       if session.has_begun { <Progress/> }
     </header>
     <main>
+      <Stage/>
       <section class="dock" tabindex="-1">
         if session.has_begun { <Panel/> } else { <Welcome/> }
       </section>

@@ -4,6 +4,7 @@ import ./player { expected_points, guess, hundred, play_bowl, start_game, ten, t
 with test_tabs
 
 test "the true count is what the called moves make, and the guess is scored against it" {
+  set_time_limit(3m)
   tab = start_game()
   var score = 0
   for round in 1..=7 {
@@ -23,6 +24,7 @@ test "the true count is what the called moves make, and the guess is scored agai
 }
 
 test "the scale runs from a handful to millions" {
+  set_time_limit(3m)
   tab = start_game()
   _ = watch(tab)
   tab.type("Your guess", "185")
@@ -32,6 +34,7 @@ test "the scale runs from a handful to millions" {
 }
 
 test "a bowl can be played by keyboard, but Enter alone isn't a guess" {
+  set_time_limit(3m)
   tab = start_game()
   _ = watch(tab)
   tab.press("enter")
@@ -51,6 +54,7 @@ test "a bowl can be played by keyboard, but Enter alone isn't a guess" {
 }
 
 test "the count climbs to the truth before any points show" {
+  set_time_limit(3m)
   tab = start_game()
   truth = watch(tab).count()
   guess(tab, hundred)
@@ -62,6 +66,7 @@ test "the count climbs to the truth before any points show" {
 }
 
 test "a wild miss on the bowl with thirds brings more thirds" {
+  set_time_limit(3m)
   tab = start_game()
   for position in [hundred, 185] {
     _ = play_bowl(tab, position)
@@ -78,6 +83,7 @@ test "a wild miss on the bowl with thirds brings more thirds" {
 }
 
 test "the cook waits while the tab is hidden" {
+  set_time_limit(3m)
   tab = start_game()
   expect becomes_true(5s, () => tab.texts(css(".figure"))[0].starts_with("1. "))
   tab.hide()

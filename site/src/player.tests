@@ -6,8 +6,10 @@ pub data Seen { moves: List<Text>, counts: List<Int> }
 
 pub fn Seen.count(self) -> Int { @counts[@counts.size - 1] }
 
+// A small window and a low frame rate keep a whole game quick to draw.
 pub fn start_game() -> BrowserTab {
   tab = open_tab("/")
+  tab.resize(390, 700)
   tab.set_frame_rate(4)
   tab.click("Start cooking")
   tab

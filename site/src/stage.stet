@@ -1,0 +1,38 @@
+// The canvas, and which picture it shows in each phase of the game.
+import browser
+import ./art/ink { Frame, Pen }
+import ./art/kitchen
+
+pub view Stage() {
+  <div class="stage">
+    <canvas
+      role="img"
+      aria-label="A cook in a noodle stall"
+      on.mount={await animate(element)}
+    ></canvas>
+  </div>
+}
+
+fn animate(canvas: HTMLCanvasElement) {
+  pen = canvas.get_context("2d") else return
+  loop {
+    seconds = (await Window.next_frame()) / 1000.0
+    frame = Frame { width: F64(canvas.client_width), height: F64(canvas.client_height) }
+    if frame.width == 0.0 or frame.height == 0.0 { continue }
+    prepare(pen, frame)
+    kitchen.draw(pen, frame, seconds)
+  }
+}
+
+// Matches the canvas to the screen's own pixels, and leaves the pen working in CSS pixels.
+fn prepare(pen: Pen, frame: Frame) {
+  sharpness = min(window.device_pixel_ratio, 2.0)
+  width = (frame.width * sharpness).to_int_clamped()
+  height = (frame.height * sharpness).to_int_clamped()
+  canvas = pen.canvas
+  if canvas.width != width { canvas.width = width }
+  if canvas.height != height { canvas.height = height }
+  pen.set_transform(sharpness, 0, 0, sharpness, 0, 0)
+  pen.line_cap = :round
+  pen.line_join = :round
+}
