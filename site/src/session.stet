@@ -1,9 +1,13 @@
 // The game that's being played, and the clock that moves it on.
+import ./demo
 import ./rules/game { Game }
 import ./rules/routine { Strands }
 
 pub var current = Game(0)
 pub var has_begun = false
+var demo_time = 0
+
+pub live demo_cue = demo.cue(@demo_time)
 
 // The game changes on every frame, so the panels follow just these parts of it.
 pub live phase = @current.phase
@@ -23,12 +27,10 @@ pub fn go_on() { @current.go_on() }
 
 // A hidden tab gets no frames, so the cook waits for a player who looks away.
 task keep_time {
-  run while @has_begun
-
   var last_frame = (await Window.next_frame()).to_int_clamped()
   loop {
     now = (await Window.next_frame()).to_int_clamped()
-    @current.tick(now - last_frame)
+    if @has_begun { @current.tick(now - last_frame) } else { @demo_time += now - last_frame }
     last_frame = now
   }
 }

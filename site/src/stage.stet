@@ -1,5 +1,7 @@
 // The canvas, and which picture it shows in each phase of the game.
 import browser
+import ./demo
+import ./session
 import ./art/ink { Frame, Pen }
 import ./art/kitchen
 
@@ -20,7 +22,19 @@ fn animate(canvas: HTMLCanvasElement) {
     frame = Frame { width: F64(canvas.client_width), height: F64(canvas.client_height) }
     if frame.width == 0.0 or frame.height == 0.0 { continue }
     prepare(pen, frame)
-    kitchen.draw(pen, frame, seconds)
+    draw(pen, frame, seconds)
+  }
+}
+
+fn draw(pen: Pen, frame: Frame, seconds: F64) {
+  if not session.has_begun {
+    return kitchen.draw(pen, frame, demo.lesson, session.demo_cue, seconds)
+  }
+
+  game = session.current
+  match game.phase {
+    :watching => kitchen.draw(pen, frame, game.routine, game.routine_cue(), seconds)
+    else => kitchen.draw(pen, frame, game.routine, :pause, seconds)
   }
 }
 

@@ -11,6 +11,7 @@ li {
   line-height: 1.3;
 }
 
+.showing { border-color: var(--truth); background: rgb(255 194 75 / 0.12); }
 small { color: var(--faint); }
 
 @media (max-width: 720px) {

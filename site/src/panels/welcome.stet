@@ -1,7 +1,9 @@
-import ../rules/routine { Move }
+import ../demo
 import ../session
 
 pub view Welcome() {
+  live showing: Int? = if session.demo_cue is :step(index, _) { index } else { none }
+
   <div class="panel">
     <div class="spread">
       <div class="words">
@@ -11,8 +13,10 @@ pub view Welcome() {
       <button class="primary" autofocus on.click={session.begin()}>"Start cooking"</button>
     </div>
     <ul class="moves" aria-label="The moves">
-      for move in Move.all {
-        <li><b>"{move.label} {move.sign}"</b> <small>{move.meaning}</small></li>
+      for index, move in demo.lesson.moves key index {
+        <li class.showing={@showing == index}>
+          <b>"{move.label} {move.sign}"</b> <small>{move.meaning}</small>
+        </li>
       }
     </ul>
   </div>

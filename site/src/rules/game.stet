@@ -3,7 +3,7 @@ import random { Rng }
 import ./compose { features }
 import ./menu { courses, tasting_bowls }
 import ./routine { Move, Routine, Strands }
-import ./timing { Timeline, longest_frame }
+import ./timing { Cue, Timeline, longest_frame }
 import ./trouble { Bowl, next_special }
 
 // A phase ignores buttons for this long, so that a double click doesn't rush through it.
@@ -41,7 +41,9 @@ pub fn Game.score(self) -> Int { @served.sum(bowl => Int(bowl.points())) }
 
 pub fn Game.is_last_round(self) -> Bool { @round == courses.size - 1 }
 
-pub fn Game.routine_timeline(self) -> Timeline { timing.of_routine(@routine, courses[@round].pace) }
+fn Game.routine_timeline(self) -> Timeline { timing.of_routine(@routine, courses[@round].pace) }
+
+pub fn Game.routine_cue(self) -> Cue { @routine_timeline().cue(@elapsed) }
 
 // The special of the bowl after the one that's being reviewed.
 pub fn Game.coming_special(self) -> Move? {
