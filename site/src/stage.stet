@@ -2,7 +2,8 @@
 import browser
 import ./demo
 import ./session
-import ./art/ink { Frame, Pen }
+import ./art/close_up
+import ./art/ink { Frame, Pen, faded }
 import ./art/kitchen
 
 pub view Stage() {
@@ -18,22 +19,32 @@ pub view Stage() {
 fn animate(canvas: HTMLCanvasElement) {
   pen = canvas.get_context("2d") else return
   loop {
-    seconds = (await Window.next_frame()) / 1000.0
+    time = await Window.next_frame()
     frame = Frame { width: F64(canvas.client_width), height: F64(canvas.client_height) }
     if frame.width == 0.0 or frame.height == 0.0 { continue }
     prepare(pen, frame)
-    draw(pen, frame, seconds)
+    draw(pen, frame, time)
   }
 }
 
-fn draw(pen: Pen, frame: Frame, seconds: F64) {
-  if not session.has_begun {
-    return kitchen.draw(pen, frame, demo.lesson, session.demo_cue, seconds)
-  }
-
+fn draw(pen: Pen, frame: Frame, time: F64) {
+  is_calm = Window.matches_media("(prefers-reduced-motion: reduce)")
+  seconds = if is_calm { 0.0 } else { time / 1000.0 }
   game = session.current
   match game.phase {
+    _ if not session.has_begun => kitchen.draw(pen, frame, demo.lesson, session.demo_cue, seconds)
     :watching => kitchen.draw(pen, frame, game.routine, game.routine_cue(), seconds)
+    :counting(guess) => {
+      // The stall rushes up and dissolves into the bundle's cut end.
+      dive = if is_calm { 1.0 } else { F64(game.elapsed) / 800.0 }
+      if dive < 1.0 {
+        kitchen.draw(pen, frame, game.routine, :pause, seconds, zoom: 9.0.pow(dive * dive))
+      }
+
+      faded(pen, 2.5 * dive - 1.5, () => {
+        close_up.draw(pen, frame, game.routine.count(), guess, game.elapsed, is_calm)
+      })
+    }
     else => kitchen.draw(pen, frame, game.routine, :pause, seconds)
   }
 }

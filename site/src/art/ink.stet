@@ -1,7 +1,7 @@
 // The colors and the simple marks that every picture is made of.
 import browser
 import math { tau }
-import ./geometry { Point }
+import ./geometry { Point, at }
 
 pub type Pen = CanvasRenderingContext2D
 
@@ -14,6 +14,8 @@ pub const dough = "#fbeecb"
 pub const faint = "#b4abc4"
 pub const gold = "#ffc24b"
 pub const teal = "#6fd8d0"
+
+const veil = "rgb(20 18 31 / 0.85)"
 
 pub fn heading_font(size: F64) -> Text {
   "700 {size}px 'Iowan Old Style', 'Palatino Linotype', Palatino, serif"
@@ -79,6 +81,27 @@ pub fn write(
   pen.text_align = align
   pen.text_baseline = :middle
   pen.fill_text(text, place.x, place.y)
+}
+
+// Words on a dark pill, which can be read over anything.
+pub fn tag(pen: Pen, text: Str, center: Point, size: F64) {
+  width = text_width(pen, text, label_font(size)) + size
+  corner = center.minus(at(width / 2.0, size * 0.8))
+  slab(pen, corner, width, size * 1.5, veil, rounding: size)
+  write(pen, text, center, label_font(size), dough)
+}
+
+// One line of a picture's key, which says what a color means.
+pub fn key(pen: Pen, text: Str, corner: Point, color: Str) {
+  font = label_font(13.0)
+  slab(pen, corner, text_width(pen, text, font) + 40.0, 28.0, veil, rounding: 14.0)
+  disc(pen, corner.plus(at(15.0, 14.0)), 5.0, color)
+  write(pen, text, corner.plus(at(28.0, 15.0)), font, color, align: :left)
+}
+
+fn text_width(pen: Pen, text: Str, font: Str) -> F64 {
+  pen.font = font
+  pen.measure_text(text).width
 }
 
 // Runs `draw` with the origin moved to `place`, and then puts the pen back as it was.

@@ -12,7 +12,10 @@ import ./stall { Bounds }
 const action_width = 640.0
 const action_height = 560.0
 
-pub fn draw(pen: Pen, frame: Frame, routine: Routine, cue: Cue, seconds: F64) {
+// A `zoom` closes in on this point, which is the middle of the resting bundle.
+const bundle_y = 327.0
+
+pub fn draw(pen: Pen, frame: Frame, routine: Routine, cue: Cue, seconds: F64, zoom: F64 = 1.0) {
   scale = min(frame.width / action_width, frame.height / action_height)
   spare = frame.height / scale - action_height
   bounds = Bounds {
@@ -27,7 +30,8 @@ pub fn draw(pen: Pen, frame: Frame, routine: Routine, cue: Cue, seconds: F64) {
     :pause => poses.resting(routine.stages[routine.moves.size])
   }
 
-  placed(pen, at(frame.width / 2.0, -bounds.top * scale), () => {
+  origin = at(frame.width / 2.0, (bundle_y * (1.0 - zoom) - bounds.top) * scale)
+  placed(pen, origin, () => {
     stall.draw_back(pen, bounds, seconds)
     cook.draw_body(pen, pose.hands, seconds)
     stall.draw_counter(pen, bounds, seconds)
@@ -35,7 +39,7 @@ pub fn draw(pen: Pen, frame: Frame, routine: Routine, cue: Cue, seconds: F64) {
     for piece in pose.ribbons { noodles.draw(pen, piece) }
     cook.draw_fists(pen, pose.hands)
     draw_flourishes(pen, routine, cue)
-  }, scale: scale)
+  }, scale: scale * zoom)
 }
 
 fn draw_flourishes(pen: Pen, routine: Routine, cue: Cue) {
