@@ -3,16 +3,26 @@ import browser
 import ./demo
 import ./session
 import ./art/close_up
+import ./art/growth_graph
 import ./art/ink { Frame, Pen, faded }
 import ./art/kitchen
 
+var is_logarithmic = false
+
+live description = match session.phase {
+  :watching | :guessing => "A cook pulling noodles"
+  :counting(_) => "The bundle's cut end, counted in tens, hundreds and thousands"
+  :reviewing | :finished => "A graph of the count after each move, against your gut"
+}
+
 pub view Stage() {
   <div class="stage">
-    <canvas
-      role="img"
-      aria-label="A cook in a noodle stall"
-      on.mount={await animate(element)}
-    ></canvas>
+    <canvas role="img" aria-label={@description} on.mount={await animate(element)}></canvas>
+    if session.phase == :reviewing {
+      <label>
+        <input type="checkbox" role="switch" checked={edit @is_logarithmic}/>"Log scale"
+      </label>
+    }
   </div>
 }
 
@@ -44,6 +54,10 @@ fn draw(pen: Pen, frame: Frame, time: F64) {
       faded(pen, 2.5 * dive - 1.5, () => {
         close_up.draw(pen, frame, game.routine.count(), guess, game.elapsed, is_calm)
       })
+    }
+    :reviewing => {
+      progress = if is_calm { 1.0 } else { F64(game.elapsed) / 1500.0 }
+      growth_graph.draw(pen, frame, game.served[game.round], @is_logarithmic, progress)
     }
     else => kitchen.draw(pen, frame, game.routine, :pause, seconds)
   }

@@ -1,7 +1,7 @@
 import test_tabs { BrowserTab, TestColor, becomes_true, css, wait }
 import ./art/geometry { Point, at }
 import ./art/sheaves
-import ./player { guess, start_game, ten, watch }
+import ./player { guess, hundred, play_bowl, start_game, ten, watch }
 
 with test_tabs
 
@@ -49,4 +49,36 @@ test "the close-up ends on every strand, with the guessed ones in their own colo
   }
 
   expect (colors.count(is_teal), colors.count(is_gold)) == (10, truth - 10)
+}
+
+// The color that's `height` of the way up one of a graph's columns.
+fn graph_color(tab: BrowserTab, column: Int, columns: Int, height: F64) -> TestColor {
+  box = tab.bounding_box(css("canvas"))
+  x = 56.0 + (F64(column) + 0.5) * (box.width - 76.0) / F64(columns)
+  color_at(tab, at(x, box.height - 44.0 - height * (box.height - 128.0)))
+}
+
+test "the graph has the count and the gut after each move, on either scale" {
+  set_time_limit(3m)
+  tab = start_game()
+  counts = play_bowl(tab, hundred).counts
+  expect counts == [3, 6, 12, 24, 48, 96, 192]
+  expect tab.texts(css(".miss"))
+    == ["That's 1.9× too low, for 52 points. It's as if each ×2 felt like ×1.79."]
+  tab.resize(800, 1000)
+  wait(2s)
+
+  // The gut's line covers the count's until they've had a few moves in which to part.
+  felt = [3, 5, 10, 17, 31, 56, 100]
+  for column in 3..7 {
+    expect is_gold(graph_color(tab, column, 7, F64(counts[column]) / 200.0))
+    expect is_teal(graph_color(tab, column, 7, F64(felt[column]) / 200.0))
+  }
+
+  tab.click("Log scale")
+  wait(500ms)
+  for column in 1..7 {
+    expect is_gold(graph_color(tab, column, 7, F64(counts[column]).log10() / 3.0))
+    expect is_teal(graph_color(tab, column, 7, F64(felt[column]).log10() / 3.0))
+  }
 }

@@ -1,3 +1,4 @@
+import ../rules/intuition { felt_doubling }
 import ../rules/trouble { Bowl }
 import ../rules/wording
 import ../session
@@ -14,7 +15,7 @@ pub view Review(bowl: Bowl) {
       <p class="miss">
         "That's {wording.miss(bowl.guess, bowl.routine.count())}, for "
         <b>{bowl.points().with_noun("point", "points")}</b>
-        "."
+        ". It's as if each ×2 felt like ×{felt_doubling(bowl).to_fixed(2)}."
       </p>
       if @coming_special is some(special) {
         <p class="muted coming">

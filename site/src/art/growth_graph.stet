@@ -1,0 +1,56 @@
+// One bowl's count after each move, against the player's gut.
+import ../rules/intuition
+import ../rules/trouble { Bowl }
+import ./axis
+import ./geometry { Point, at, ease }
+import ./ink { Frame, Pen, disc, faded, heading_font, line, shape, write }
+import ./plot { Plot }
+
+// The lines grow from left to right as `progress` goes from 0 to 1.
+pub fn draw(pen: Pen, frame: Frame, bowl: Bowl, is_logarithmic: Bool, progress: F64) {
+  routine = bowl.routine
+  most = max(routine.count(), bowl.guess)
+  counts = if is_logarithmic { axis.tenfold(most) } else { axis.plain(most) }
+  graph = Plot { frame, axis: counts, columns: routine.stages.size }
+  graph.draw_grid(pen)
+  is_roomy = graph.column_width() > 84.0
+  if graph.column_width() > 40.0 { graph.label_column(pen, 0, "Start") }
+  for index, move in routine.moves {
+    graph.label_column(pen, index + 1, if is_roomy { "{move.label} {move.sign}" } else { move.sign })
+  }
+
+  truth = trail(graph, routine.stages.map(stage => Int(stage.held)), ease(progress))
+  gut = trail(graph, intuition.felt_counts(bowl), ease(progress))
+  gap_color = if bowl.guess < routine.count() { ink.gold } else { ink.teal }
+  faded(pen, 0.16, () => shape(pen, truth + gut.reversed(), gap_color))
+  draw_trail(pen, truth, 5.0, ink.gold)
+  draw_trail(pen, gut, 2.5, ink.teal)
+  if progress >= 1.0 { label_ends(pen, graph, bowl) }
+  ink.key(pen, "The noodles", at(12.0, 10.0), ink.gold)
+  ink.key(pen, "Your gut, from your guess", at(12.0, 36.0), ink.teal)
+}
+
+fn trail(graph: Plot, counts: [Int], progress: F64) -> List<Point> {
+  reached = progress * F64(counts.size - 1)
+  last = reached.to_int_clamped(0, counts.size - 2)
+  var points = List.filled_by(last + 2, column => graph.point(column, counts[column]))
+  points[last + 1] = points[last].toward(points[last + 1], reached - F64(last))
+  points
+}
+
+fn draw_trail(pen: Pen, points: [Point], width: F64, color: Str) {
+  line(pen, points, width, color)
+  for point in points { disc(pen, point, width / 2.0 + 2.5, color) }
+}
+
+// Each label is just above its line's end, unless they have to part to stay clear of each other.
+fn label_ends(pen: Pen, graph: Plot, bowl: Bowl) {
+  ends = [(bowl.routine.count(), ink.gold), (bowl.guess, ink.teal)].sorted_by(end => end.0)
+  var lowest_free = graph.frame.height
+  for (count, color) in ends {
+    end = graph.point(graph.columns - 1, count)
+    y = min(end.y - 16.0, lowest_free)
+    write(pen, count.with_commas(), at(end.x - 6.0, y), heading_font(21.0), color, align: :right)
+    lowest_free = y - 22.0
+  }
+}

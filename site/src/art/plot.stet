@@ -1,0 +1,37 @@
+// The empty graph: columns across, and an axis of counts up the side.
+import ./axis { Axis, short }
+import ./geometry { Point, at, mix }
+import ./ink { Frame, Pen, label_font, line, slab, write }
+
+const left_margin = 56.0
+const right_margin = 20.0
+const top_margin = 84.0
+const bottom_margin = 44.0
+
+pub data Plot { frame: Frame, axis: Axis, columns: Int }
+
+pub fn Plot.column_width(self) -> F64 { (@frame.width - left_margin - right_margin) / F64(@columns) }
+
+pub fn Plot.point(self, column: Int, count: Int) -> Point { at(@x_of(column), @y_of(count)) }
+
+fn Plot.x_of(self, column: Int) -> F64 { left_margin + (F64(column) + 0.5) * @column_width() }
+
+fn Plot.y_of(self, count: Int) -> F64 {
+  mix(@frame.height - bottom_margin, top_margin, @axis.height_of(count))
+}
+
+pub fn Plot.draw_grid(self, pen: Pen) {
+  slab(pen, at(0.0, 0.0), @frame.width, @frame.height, ink.night)
+  for tick in @axis.ticks {
+    y = @y_of(tick)
+    line(pen, [at(left_margin, y), at(@frame.width - right_margin, y)], 1.0, "#2f2a42")
+    write(pen, short(tick), at(left_margin - 10.0, y), label_font(12.0), ink.faint, align: :right)
+  }
+}
+
+// Narrow columns have their labels in two rows.
+pub fn Plot.label_column(self, pen: Pen, column: Int, text: Str) {
+  drop = if @column_width() < 22.0 { 13.0 * F64(column % 2) - 5.0 } else { 0.0 }
+  font = label_font((@column_width() * 0.5).clamp(10.0, 13.0))
+  write(pen, text, at(@x_of(column), @frame.height - 22.0 + drop), font, ink.faint)
+}
