@@ -1,6 +1,6 @@
 @import "stet/look";
 
-@palette { color: #ffc24b }
+@palette { color: #8f7ad6 }
 
 :root {
   --night: #14121f;
@@ -19,14 +19,19 @@ body { background: var(--night); color: var(--dough); }
 h1, h2, h3, p { margin: 0; }
 h2 { font: 700 1.75rem/1.2 var(--font-heading); font-variant-numeric: lining-nums; }
 button { min-height: 2.75rem; padding-inline: 1.1rem; }
+button:not([class]) { background: var(--rule); }
+button:enabled:hover { filter: brightness(1.12); }
 button.primary { background: var(--truth); color: var(--night); font-weight: 700; padding-inline: 1.6rem; }
+
+dialog { --row-background: var(--panel); width: 34rem; background: var(--panel); color: var(--dough); }
+dialog th { background: var(--panel); }
 
 .muted { color: var(--faint); }
 .truth { color: var(--truth); }
 .gut { color: var(--gut); }
 
 /* A panel's words are on the left and its buttons on the right, or below on a phone. */
-.panel { display: grid; gap: 0.9rem; }
+.panel { display: grid; grid-template-columns: minmax(0, 1fr); gap: 0.9rem; }
 .spread { display: flex; gap: 0.75rem 2rem; align-items: center; justify-content: space-between; }
 .words { display: grid; gap: 0.35rem; }
 .buttons { display: flex; flex: none; gap: 0.5rem; }
@@ -35,5 +40,7 @@ button.primary { background: var(--truth); color: var(--night); font-weight: 700
 @media (max-width: 720px) {
   h2 { font-size: 1.35rem; }
   .spread { flex-direction: column; align-items: stretch; }
+  dialog { padding: 1rem; }
+  dialog :is(th, td) { padding-inline: 0.4rem; font-size: 0.8rem; }
   .buttons > * { flex: 1 1 auto; }
 }

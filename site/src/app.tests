@@ -92,3 +92,18 @@ test "the cook waits while the tab is hidden" {
   wait(250ms)
   expect tab.texts(css(".figure"))[0].starts_with("1. ")
 }
+
+test "the working lists the moves that were called, with the count after each" {
+  set_time_limit(3m)
+  tab = start_game()
+  seen = play_bowl(tab, hundred)
+  tab.click("Move by move")
+  felt = [5, 10, 17, 31, 56, 100]
+  rows = List.filled_by(6, i => "{i + 1}. {seen.moves[i]} {seen.counts[i + 1]} 0 {felt[i]}")
+  expect tab.texts(css("tbody tr")) == ["Start 3 0 3"] + rows
+  last_column = tab.bounding_box(css("th", text: "Your gut"))
+  dialog = tab.bounding_box(css("dialog"))
+  expect last_column.x + last_column.width <= dialog.x + dialog.width
+  tab.press("escape")
+  expect tab.count(css("dialog")) == 0 and tab.is_focused("Move by move")
+}

@@ -2,8 +2,10 @@ import ../rules/intuition { felt_doubling }
 import ../rules/trouble { Bowl }
 import ../rules/wording
 import ../session
+import ./working { Working }
 
 pub view Review(bowl: Bowl) {
+  var shows_working = false
   live coming_special = session.current.coming_special()
 
   <div class="spread">
@@ -23,7 +25,9 @@ pub view Review(bowl: Bowl) {
         </p>
       }
     </div>
+    if @shows_working { <Working bowl={bowl} on.close={@shows_working = false}/> }
     <div class="buttons">
+      <button on.click={@shows_working = true}>"Move by move"</button>
       <button class="primary" aria-describedby="verdict" autofocus on.click={session.go_on()}>
         if session.current.is_last_round() { "See the bill" } else { "Next bowl" }
       </button>

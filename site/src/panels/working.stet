@@ -1,0 +1,40 @@
+// A bowl's arithmetic, for anyone who doubts the count or can't see the graph.
+import fields
+import extra/data_table
+import widgets/dialog
+import ../rules/intuition { felt_counts }
+import ../rules/trouble { Bowl }
+
+data Step { move: Text, held: Text, aside: Text, felt: Text }
+Step is fields.Fields
+
+fn steps(bowl: Bowl) -> List<Step> {
+  felt = felt_counts(bowl)
+  List.filled_by(felt.size, index => Step {
+    move: if index == 0 { "Start" } else { "{index}. {bowl.routine.moves[index - 1].label}" },
+    held: bowl.routine.stages[index].held.with_commas(),
+    aside: bowl.routine.stages[index].aside.with_commas(),
+    felt: felt[index].with_commas(),
+  })
+}
+
+pub view Working(bowl: Bowl, on.close) {
+  live columns = [
+    data_table.column("move", "Move", sortable: false, width: 84),
+    data_table.column("held", "In hand", sortable: false, width: 80, numeric: true),
+    data_table.column("aside", "On tray", sortable: false, width: 80, numeric: true),
+    data_table.column("felt", "Your gut", sortable: false, width: 80, numeric: true),
+  ]
+  live rows = data_table.table(steps(bowl), step => step.move, @columns, is_paged: false)
+
+  <dialog.Dialog aria-label="Move by move" on.close={on.close()}>
+    <div class="panel">
+      <h2>"Move by move"</h2>
+      <data_table.Table table={@rows} label="Moves" cards={false} style.max-height="55dvh"/>
+      <p class="muted">
+        "Your gut's counts are worked back from your guess, as if you misjudged every move alike."
+      </p>
+      <button autofocus on.click={on.close()}>"Close"</button>
+    </div>
+  </dialog.Dialog>
+}
