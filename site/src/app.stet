@@ -1,3 +1,5 @@
+import widgets/toasts
+import ./panels/bill { Bill }
 import ./panels/counting { Counting }
 import ./panels/guessing { Guessing }
 import ./panels/review { Review }
@@ -19,6 +21,7 @@ view Page() {
         if session.has_begun { <Panel/> } else { <Welcome/> }
       </section>
     </main>
+    <toasts.ToastList/>
   </div>
 }
 
@@ -28,7 +31,7 @@ view Panel() {
     :guessing => <Guessing/>
     :counting(guess) => <Counting guess={guess}/>
     :reviewing => if session.served.last() is some(bowl) { <Review bowl={bowl}/> }
-    :finished => <button class="primary" on.click={session.begin()}>"Play again"</button>
+    :finished => <Bill bowls={session.served} score={session.score}/>
   }
 }
 
@@ -41,5 +44,5 @@ view Progress() {
       </li>
     }
   </ol>
-  <p class="score">{session.current.score().with_noun("point", "points")}</p>
+  <p class="score">{session.score.with_noun("point", "points")}</p>
 }

@@ -1,5 +1,8 @@
 import test_tabs { becomes_true, css, wait }
-import ./player { expected_points, guess, hundred, play_bowl, start_game, ten, thousand, watch }
+import ./pixels { graph_color, is_gold, is_teal }
+import ./player {
+  Seen, expected_points, guess, hundred, play_bowl, start_game, ten, thousand, watch,
+}
 
 with test_tabs
 
@@ -19,6 +22,10 @@ test "the true count is what the called moves make, and the guess is scored agai
     tab.click(if round < 7 { "Next bowl" } else { "See the bill" })
   }
 
+  // The second click of a double click doesn't throw the bill away.
+  tab.click("Play again")
+  expect tab.has_text(css("h2"), "{score} of 700.")
+  wait(750ms)
   tab.click("Play again")
   expect tab.texts(css(".score")) == ["0 points"] and tab.is_visible("Bowl 1 of 7")
 }
@@ -106,4 +113,42 @@ test "the working lists the moves that were called, with the count after each" {
   expect last_column.x + last_column.width <= dialog.x + dialog.width
   tab.press("escape")
   expect tab.count(css("dialog")) == 0 and tab.is_focused("Move by move")
+}
+
+test "the bill adds up the game, graphs it, and keeps the best score" {
+  set_time_limit(5m)
+  tab = start_game()
+  earlier_best = each(1, 650)
+  tab.store(:local, "best-score", "{earlier_best}")
+  var bowls = List<Seen>()
+  for round in 1..=7 {
+    bowls.push(play_bowl(tab, ten))
+    tab.click(if round < 7 { "Next bowl" } else { "See the bill" })
+  }
+
+  points = bowls.map(seen => expected_points(10, seen.count()))
+  expect tab.texts(css("h2")) == ["{points.sum()} of 700. Dishwasher."]
+  expect tab.has_text(css("#bill"), "behind the noodles")
+  expect tab.is_visible("Your best game is {max(points.sum(), earlier_best)}.")
+  expect tab.stored(:local, "best-score") == "{max(points.sum(), earlier_best)}"
+  for move in ["Fold", "Cut", "Thirds", "Toss", "Join"] {
+    losses = bowls.flat_map(
+      seen => seen.moves
+        .filter(made => made == move)
+        .map(_ => 100 - expected_points(10, seen.count()))
+    )
+    expect tab.texts(css(".troubles li")).has("{move} {losses.sum().ceil_div(losses.size)}")
+  }
+
+  expect not tab.overflows_horizontally(css("html"))
+  tab.click("Copy result")
+  expect tab.copied()
+    == "How Many Noodles Now: {points.sum()} of 700, Dishwasher\n{points.map(won => "🍜{won}").join(" ")}"
+
+  tab.resize(900, 900)
+  wait(500ms)
+  for column, seen in bowls {
+    expect is_gold(graph_color(tab, column, 7, F64(seen.count()).log10() / 7.0))
+    expect is_teal(graph_color(tab, column, 7, 1.0 / 7.0))
+  }
 }

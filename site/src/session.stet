@@ -1,4 +1,5 @@
 // The game that's being played, and the clock that moves it on.
+import storage
 import ./demo
 import ./rules/game { Game }
 import ./rules/routine { Strands }
@@ -13,8 +14,13 @@ pub live demo_cue = demo.cue(@demo_time)
 pub live phase = @current.phase
 pub live round = @current.round
 pub live served = @current.served
+pub live score = @current.score()
+
+live saved_best = storage.slot("best-score", 0)
+pub live best_score = @saved_best.value
 
 pub fn begin() {
+  if @has_begun and not @current.has_settled() { return }
   @current = Game(Random.below(1 << 48))
   @has_begun = true
 }
@@ -23,7 +29,11 @@ pub fn guess(strands: Strands) { @current.guess(strands) }
 
 pub fn skip_count() { @current.finish_count() }
 
-pub fn go_on() { @current.go_on() }
+pub fn go_on() {
+  @current.go_on()
+  final_score = @score
+  if @phase == :finished { @saved_best.change(best => best = max(best, final_score)) }
+}
 
 // A hidden tab gets no frames, so the cook waits for a player who looks away.
 task keep_time {

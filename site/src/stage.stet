@@ -3,6 +3,7 @@ import browser
 import ./demo
 import ./session
 import ./art/close_up
+import ./art/game_graph
 import ./art/growth_graph
 import ./art/ink { Frame, Pen, faded }
 import ./art/kitchen
@@ -12,7 +13,8 @@ var is_logarithmic = false
 live description = match session.phase {
   :watching | :guessing => "A cook pulling noodles"
   :counting(_) => "The bundle's cut end, counted in tens, hundreds and thousands"
-  :reviewing | :finished => "A graph of the count after each move, against your gut"
+  :reviewing => "A graph of the count after each move, against your gut"
+  :finished => "A graph of each bowl's count, against your guess"
 }
 
 pub view Stage() {
@@ -44,6 +46,7 @@ fn draw(pen: Pen, frame: Frame, time: F64) {
   match game.phase {
     _ if not session.has_begun => kitchen.draw(pen, frame, demo.lesson, session.demo_cue, seconds)
     :watching => kitchen.draw(pen, frame, game.routine, game.routine_cue(), seconds)
+    :guessing => kitchen.draw(pen, frame, game.routine, :pause, seconds)
     :counting(guess) => {
       // The stall rushes up and dissolves into the bundle's cut end.
       dive = if is_calm { 1.0 } else { F64(game.elapsed) / 800.0 }
@@ -59,7 +62,7 @@ fn draw(pen: Pen, frame: Frame, time: F64) {
       progress = if is_calm { 1.0 } else { F64(game.elapsed) / 1500.0 }
       growth_graph.draw(pen, frame, game.served[game.round], @is_logarithmic, progress)
     }
-    else => kitchen.draw(pen, frame, game.routine, :pause, seconds)
+    :finished => game_graph.draw(pen, frame, game.served, seconds)
   }
 }
 

@@ -1,19 +1,12 @@
 import test_tabs { BrowserTab, TestColor, becomes_true, css, wait }
-import ./art/geometry { Point, at }
+import ./art/geometry { at }
 import ./art/sheaves
+import ./pixels { color_at, graph_color, is_gold, is_teal }
 import ./player { guess, hundred, play_bowl, start_game, ten, watch }
 
 with test_tabs
 
 fn is_dough(color: TestColor) -> Bool { color.r > 200 and color.g > 190 }
-
-fn is_gold(color: TestColor) -> Bool { color.r > 200 and color.g > 150 and color.b < 130 }
-
-fn is_teal(color: TestColor) -> Bool { color.r < 150 and color.g > 170 and color.b > 170 }
-
-fn color_at(tab: BrowserTab, point: Point) -> TestColor {
-  tab.color_at(css("canvas"), point.x, point.y)
-}
 
 test "the cook starts with as many strands as the page says" {
   set_time_limit(3m)
@@ -49,13 +42,6 @@ test "the close-up ends on every strand, with the guessed ones in their own colo
   }
 
   expect (colors.count(is_teal), colors.count(is_gold)) == (10, truth - 10)
-}
-
-// The color that's `height` of the way up one of a graph's columns.
-fn graph_color(tab: BrowserTab, column: Int, columns: Int, height: F64) -> TestColor {
-  box = tab.bounding_box(css("canvas"))
-  x = 56.0 + (F64(column) + 0.5) * (box.width - 76.0) / F64(columns)
-  color_at(tab, at(x, box.height - 44.0 - height * (box.height - 128.0)))
 }
 
 test "the graph has the count and the gut after each move, on either scale" {

@@ -16,7 +16,11 @@ pub fn draw(pen: Pen, frame: Frame, bowl: Bowl, is_logarithmic: Bool, progress: 
   is_roomy = graph.column_width() > 84.0
   if graph.column_width() > 40.0 { graph.label_column(pen, 0, "Start") }
   for index, move in routine.moves {
-    graph.label_column(pen, index + 1, if is_roomy { "{move.label} {move.sign}" } else { move.sign })
+    graph.label_column(
+      pen,
+      index + 1,
+      if is_roomy { "{move.label} {move.sign}" } else { move.sign },
+    )
   }
 
   truth = trail(graph, routine.stages.map(stage => Int(stage.held)), ease(progress))

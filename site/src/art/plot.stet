@@ -10,7 +10,9 @@ const bottom_margin = 44.0
 
 pub data Plot { frame: Frame, axis: Axis, columns: Int }
 
-pub fn Plot.column_width(self) -> F64 { (@frame.width - left_margin - right_margin) / F64(@columns) }
+pub fn Plot.column_width(self) -> F64 {
+  (@frame.width - left_margin - right_margin) / F64(@columns)
+}
 
 pub fn Plot.point(self, column: Int, count: Int) -> Point { at(@x_of(column), @y_of(count)) }
 

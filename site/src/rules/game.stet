@@ -39,6 +39,8 @@ pub fn Game.new(seed: Int) -> Game {
 
 pub fn Game.score(self) -> Int { @served.sum(bowl => Int(bowl.points())) }
 
+pub fn Game.has_settled(self) -> Bool { @elapsed >= settling_time }
+
 pub fn Game.is_last_round(self) -> Bool { @round == courses.size - 1 }
 
 fn Game.routine_timeline(self) -> Timeline { timing.of_routine(@routine, courses[@round].pace) }
@@ -74,7 +76,7 @@ pub fn Game.guess(edit self, strands: Strands) {
 
 pub fn Game.finish_count(edit self) {
   :counting(guess) = @phase else return
-  if @elapsed < settling_time { return }
+  if not @has_settled() { return }
   @served.push(Bowl { routine: @routine, guess })
   (@phase, @elapsed) = (:reviewing, 0)
 }
@@ -83,7 +85,7 @@ pub fn Game.go_on(edit self) {
   claim @served == old @served
   claim if @round != old @round and @round >= 3 { @special == next_special(@served, old @special) }
 
-  if @phase != :reviewing or @elapsed < settling_time { return }
+  if @phase != :reviewing or not @has_settled() { return }
   if @is_last_round() {
     (@phase, @elapsed) = (:finished, 0)
     return

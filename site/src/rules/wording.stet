@@ -1,6 +1,7 @@
 // Results, put into words.
 import ./routine { Strands }
 import ./scoring { full_points, points }
+import ./trouble { Bowl }
 
 pub fn miss(guess: Strands, truth: Strands) -> Text {
   if points(guess, truth) == full_points { return "spot on" }
@@ -10,4 +11,22 @@ pub fn miss(guess: Strands, truth: Strands) -> Text {
 
 fn factor(ratio: F64) -> Text {
   if ratio < 9.95 { ratio.to_fixed(1) } else { ratio.round().to_int_clamped().with_commas() }
+}
+
+pub table rank(score: Int) -> Str {
+  0..=139   => "Dishwasher"
+  140..=279 => "Dough kneader"
+  280..=419 => "Apprentice puller"
+  420..=559 => "Noodle chef"
+  else      => "Master of the dragon's beard"
+}
+
+// Which way the guesses leaned. The mean is geometric, so a double and a half cancel out.
+pub fn leaning(bowls: [Bowl]) -> Text {
+  require bowls.size > 0
+
+  doublings = bowls.sum(bowl => (F64(bowl.guess) / F64(bowl.routine.count())).log2())
+  ratio = (doublings.abs() / F64(bowls.size)).exp2()
+  if ratio < 1.15 { return "On average, your gut leaned neither high nor low." }
+  "On average, your gut ran {factor(ratio)}× {if doublings < 0.0 { "behind" } else { "ahead of" }} the noodles."
 }

@@ -1,0 +1,18 @@
+// Helpers that read the canvas.
+import test_tabs { BrowserTab, TestColor, css }
+import ./art/geometry { Point, at }
+
+pub fn is_gold(color: TestColor) -> Bool { color.r > 200 and color.g > 150 and color.b < 130 }
+
+pub fn is_teal(color: TestColor) -> Bool { color.r < 150 and color.g > 170 and color.b > 170 }
+
+pub fn color_at(tab: BrowserTab, point: Point) -> TestColor {
+  tab.color_at(css("canvas"), point.x, point.y)
+}
+
+// The color that's `height` of the way up one of a graph's columns.
+pub fn graph_color(tab: BrowserTab, column: Int, columns: Int, height: F64) -> TestColor {
+  box = tab.bounding_box(css("canvas"))
+  x = 56.0 + (F64(column) + 0.5) * (box.width - 76.0) / F64(columns)
+  color_at(tab, at(x, box.height - 44.0 - height * (box.height - 128.0)))
+}
