@@ -19,6 +19,7 @@ test "the true count is what the called moves make, and the guess is scored agai
     expect tab.texts(css(".miss b")) == [points.with_noun("point", "points")]
     expect tab.texts(css(".bowls .served")).last() == "{points}"
     expect tab.texts(css(".score")) == ["{score} points"]
+    expect tab.is_visible(css(".coming")) == (3 <= round < 7)
     tab.click(if round < 7 { "Next bowl" } else { "See the bill" })
   }
 

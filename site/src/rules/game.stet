@@ -49,7 +49,8 @@ pub fn Game.routine_cue(self) -> Cue { @routine_timeline().cue(@elapsed) }
 
 // The special of the bowl after the one that's being reviewed.
 pub fn Game.coming_special(self) -> Move? {
-  if @served.size < tasting_bowls { none } else { next_special(@served, @special) }
+  if @served.size < tasting_bowls or @is_last_round() { return none }
+  next_special(@served, @special)
 }
 
 pub fn Game.tick(edit self, milliseconds: Int) {
