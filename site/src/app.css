@@ -46,7 +46,7 @@ main {
   display: grid;
   grid-template-columns: minmax(0, 1fr);
   align-content: center;
-  min-height: 11.5rem;
+  min-height: 11.75rem;
   padding: 1rem 1.75rem;
   outline: none;
 }
@@ -57,5 +57,5 @@ main {
   h1 { font-size: 1.3rem; }
   .bowls { flex: 1; gap: 3px; }
   .bowls li { width: 32px; }
-  .dock { min-height: 17.5rem; padding: 0.9rem 1rem; }
+  .dock { min-height: 18.75rem; padding: 0.9rem 1rem; }
 }

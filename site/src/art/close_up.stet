@@ -5,23 +5,26 @@ import ./geometry { Point, at, ease }
 import ./ink { Frame, Pen, disc, faded, slab }
 import ./sheaves { Sheaf }
 
-// A sheaf with a smaller radius than this, in pixels, is drawn as one spot.
-const finest_detail = 9.0
+// A sheaf with a smaller radius than this, in pixels, is drawn as one spot. The whole bundle
+// leaves much of the picture empty, so there's time to draw it more finely.
+const zoomed_detail = 9.0
+const whole_detail = 4.5
 
 table Shade    | strand: Str | wrapper: Str {
-  uncounted    | "#94866f"   | "rgb(251 238 203 / 0.05)"
+  uncounted    | "#94866f"   | "rgb(200 120 70 / 0.07)"
   guessed      | ink.teal    | "rgb(111 216 208 / 0.17)"
   beyond_guess | ink.gold    | "rgb(255 194 75 / 0.17)"
 }
 
 // `reach` is the radius, in strands, that fills the picture around `focus`.
-data Shot { frame: Frame, focus: Point, reach: F64, counted: Int, guess: Int }
+data Shot { frame: Frame, focus: Point, reach: F64, detail: F64, counted: Int, guess: Int }
 
 pub fn draw(pen: Pen, frame: Frame, total: Strands, guess: Strands, elapsed: Int, is_calm: Bool) {
   nest = sheaves.nested_firsts(total)
   level = level_at(timing.of_count(total), elapsed, F64(nest.size - 1), is_calm)
   (focus, reach) = aim(nest, level)
-  shot = Shot { frame, focus, reach, counted: timing.counted_by(elapsed, total), guess }
+  detail = if level == F64(nest.size - 1) { whole_detail } else { zoomed_detail }
+  shot = Shot { frame, focus, reach, detail, counted: timing.counted_by(elapsed, total), guess }
   slab(pen, at(0.0, 0.0), frame.width, frame.height, ink.night)
   shot.draw_sheaf(pen, sheaves.whole(total))
   if shot.counted > 0 { ink.key(pen, "Within your guess", at(12.0, 12.0), ink.teal) }
@@ -61,7 +64,7 @@ fn Shot.locate(self, sheaf: Sheaf) -> (Point, F64)? {
 
 fn Shot.draw_sheaf(self, pen: Pen, sheaf: Sheaf) {
   (center, radius) = @locate(sheaf) else return
-  if sheaf.strands == 1 or radius < finest_detail {
+  if sheaf.strands == 1 or radius < @detail {
     return draw_strand_end(pen, center, radius * 0.88, @shade_of(sheaf))
   }
 
@@ -80,7 +83,7 @@ fn Shot.draw_label(self, pen: Pen, sheaf: Sheaf) {
   if sheaf.strands == 1 or @shade_of(sheaf) == :uncounted { return }
   (center, radius) = @locate(sheaf) else return
   rim = center.plus(at(0.0, radius))
-  ink.tag(pen, sheaf.strands.with_commas(), rim, (radius * 0.24).clamp(11.0, 22.0))
+  ink.tag(pen, sheaf.strands.with_commas(), rim, (radius * 0.24).clamp(11.0, 22.0), ink.dough)
 }
 
 // A sheaf takes its color from its last strand.
@@ -91,7 +94,7 @@ fn Shot.shade_of(self, sheaf: Sheaf) -> Shade {
 
 fn draw_strand_end(pen: Pen, center: Point, radius: F64, shade: Shade) {
   disc(pen, center, radius, shade.strand)
-  if radius > finest_detail {
+  if radius > zoomed_detail {
     disc(pen, center.minus(at(0.08, 0.1).times(radius)), radius * 0.74, "rgb(255 255 255 / 0.16)")
   }
 }

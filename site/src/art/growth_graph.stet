@@ -3,7 +3,7 @@ import ../rules/intuition
 import ../rules/trouble { Bowl }
 import ./axis
 import ./geometry { Point, at, ease }
-import ./ink { Frame, Pen, disc, faded, heading_font, line, shape, write }
+import ./ink { Frame, Pen, disc, faded, line, shape }
 import ./plot { Plot }
 
 // The lines grow from left to right as `progress` goes from 0 to 1.
@@ -53,8 +53,9 @@ fn label_ends(pen: Pen, graph: Plot, bowl: Bowl) {
   var lowest_free = graph.frame.height
   for (count, color) in ends {
     end = graph.point(graph.columns - 1, count)
-    y = min(end.y - 16.0, lowest_free)
-    write(pen, count.with_commas(), at(end.x - 6.0, y), heading_font(21.0), color, align: :right)
-    lowest_free = y - 22.0
+    y = min(end.y - 19.0, lowest_free)
+    label = count.with_commas()
+    ink.tag(pen, label, at(end.x - 8.0 - 5.0 * F64(label.size), y), 16.0, color)
+    lowest_free = y - 25.0
   }
 }

@@ -84,11 +84,11 @@ pub fn write(
 }
 
 // Words on a dark pill, which can be read over anything.
-pub fn tag(pen: Pen, text: Str, center: Point, size: F64) {
+pub fn tag(pen: Pen, text: Str, center: Point, size: F64, color: Str) {
   width = text_width(pen, text, label_font(size)) + size
   corner = center.minus(at(width / 2.0, size * 0.8))
   slab(pen, corner, width, size * 1.5, veil, rounding: size)
-  write(pen, text, center, label_font(size), dough)
+  write(pen, text, center, label_font(size), color)
 }
 
 // One line of a picture's key, which says what a color means.

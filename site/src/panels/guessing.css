@@ -1,4 +1,4 @@
-.reading { display: flex; flex-direction: row-reverse; gap: 0.75rem; align-items: baseline; }
+.reading { display: flex; flex: none; flex-direction: row-reverse; gap: 0.75rem; align-items: baseline; }
 .scale { --thumb: 30px; flex: 1; }
 
 input {

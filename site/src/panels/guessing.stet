@@ -18,7 +18,12 @@ pub view Guessing() {
 
   <div class="panel">
     <div class="spread">
-      <h2>"How many noodles now?"</h2>
+      <div class="words">
+        <h2>"How many noodles now?"</h2>
+        <p class="muted">
+          "Only those in hand count. Guess double or half, and you get 50 of 100 points."
+        </p>
+      </div>
       <p class="reading">
         <span class="figure gut">
           if @has_moved { {@strands.with_commas()} } else { "?" }
