@@ -13,6 +13,7 @@ header { display: flex; flex-wrap: wrap; gap: 0 1rem; align-items: center; min-h
 h1 { margin-right: auto; font-size: 1.55rem; }
 h1 em { color: var(--truth); }
 
+.progress { display: flex; gap: 0.5rem; align-items: center; }
 .bowls { display: flex; gap: 5px; margin: 0; padding: 0; list-style: none; }
 
 .bowls li {
@@ -55,7 +56,8 @@ main {
   .page { padding: 0 0.5rem 0.5rem; }
   header { gap: 0 0.5rem; padding: 0.25rem 0.25rem 0.5rem; }
   h1 { font-size: 1.3rem; }
+  .progress { order: 1; width: 100%; }
   .bowls { flex: 1; gap: 3px; }
-  .bowls li { width: 32px; }
+  .bowls li { width: min(32px, 8vw); }
   .dock { min-height: 18.75rem; padding: 0.9rem 1rem; }
 }

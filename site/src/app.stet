@@ -7,13 +7,15 @@ import ./panels/watching { Watching }
 import ./panels/welcome { Welcome }
 import ./rules/menu { courses }
 import ./session
+import ./sound { SoundSwitch }
 import ./stage { Stage }
 
 view Page() {
   <div class="page dark">
     <header>
       <h1>"How Many Noodles " <em>"Now"</em></h1>
-      if session.has_begun { <Progress/> }
+      if session.has_begun { <div class="progress"><Progress/></div> }
+      <SoundSwitch/>
     </header>
     <main>
       <Stage/>

@@ -1,4 +1,4 @@
-import test_tabs { becomes_true, css, wait }
+import test_tabs { becomes_true, css, open_tab, wait }
 import ./pixels { graph_color, is_gold, is_teal }
 import ./player {
   Seen, expected_points, guess, hundred, play_bowl, start_game, ten, thousand, watch,
@@ -152,4 +152,19 @@ test "the bill adds up the game, graphs it, and keeps the best score" {
     expect is_gold(graph_color(tab, column, 7, F64(seen.count()).log10() / 7.0))
     expect is_teal(graph_color(tab, column, 7, 1.0 / 7.0))
   }
+}
+
+test "the sound stays off after a reload" {
+  tab = open_tab("/")
+  expect tab.attribute("Sound", "aria-pressed") == "true"
+  tab.click("Sound")
+  tab.reload()
+  expect tab.attribute("Sound", "aria-pressed") == "false"
+}
+
+test "clicking and typing at random breaks nothing" {
+  set_time_limit(5m)
+  tab = start_game()
+  _ = watch(tab)
+  tab.run_random_steps(40)
 }

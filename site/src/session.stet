@@ -14,6 +14,7 @@ pub live demo_cue = demo.cue(@demo_time)
 pub live phase = @current.phase
 pub live round = @current.round
 pub live served = @current.served
+pub live counted = @current.counted()
 pub live score = @current.score()
 
 live saved_best = storage.slot("best-score", 0)

@@ -1,8 +1,14 @@
 import ../demo
 import ../session
+import ../sound
 
 pub view Welcome() {
   live showing: Int? = if session.demo_cue is :step(index, _) { index } else { none }
+
+  fn start() {
+    sound.unlock()
+    session.begin()
+  }
 
   <div class="panel">
     <div class="spread">
@@ -10,7 +16,7 @@ pub view Welcome() {
         <h2>"Can your gut keep up with the cook?"</h2>
         <p class="muted">"Five moves, too fast for arithmetic. Watch, then guess the strands."</p>
       </div>
-      <button class="primary" autofocus on.click={session.begin()}>"Start cooking"</button>
+      <button class="primary" autofocus on.click={start()}>"Start cooking"</button>
     </div>
     <ul class="moves" aria-label="The moves">
       for index, move in demo.lesson.moves key index {

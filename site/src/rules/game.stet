@@ -47,6 +47,11 @@ fn Game.routine_timeline(self) -> Timeline { timing.of_routine(@routine, courses
 
 pub fn Game.routine_cue(self) -> Cue { @routine_timeline().cue(@elapsed) }
 
+// The running total, while a bundle is being counted.
+pub fn Game.counted(self) -> Int {
+  if @phase is :counting(_) { timing.counted_by(@elapsed, @routine.count()) } else { 0 }
+}
+
 // The special of the bowl after the one that's being reviewed.
 pub fn Game.coming_special(self) -> Move? {
   if @served.size < tasting_bowls or @is_last_round() { return none }
