@@ -3,7 +3,7 @@ import random { Rng }
 import ./routine { Handful, Move, Routine }
 
 // Any more would be a test of patience, and wouldn't fit along the graph.
-pub const most_moves = 30
+const most_moves = 30
 
 const attempts = 300
 

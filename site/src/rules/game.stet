@@ -22,14 +22,16 @@ pub type Game {
   // The milliseconds since this phase began.
   pub readonly elapsed: Int = 0,
 }
-  claim 0 <= @round < courses.size
+  claim 0 <= @round < courses.size and @elapsed >= 0
   // Each bowl is scored once, and against the routine that was played.
   claim if @phase is :reviewing | :finished {
     @served.size == @round + 1 and @served[@round].routine == @routine
   } else {
     @served.size == @round
   }
-  claim if @special is some(special) { features(@routine, special) }
+  claim if @special is some(special) {
+    features(@routine, special) and @routine.moves.count(move => move == special) >= 3
+  }
 
 pub fn Game.new(seed: Int) -> Game {
   var rng = random.new(seed)
@@ -59,7 +61,7 @@ pub fn Game.coming_special(self) -> Move? {
 }
 
 pub fn Game.tick(edit self, milliseconds: Int) {
-  claim @routine == old @routine and @elapsed <= max(old @elapsed + longest_frame, 0)
+  claim @routine == old @routine and @elapsed <= old @elapsed + longest_frame
 
   @elapsed += milliseconds.clamp(0, longest_frame)
   match @phase {
@@ -81,6 +83,9 @@ pub fn Game.guess(edit self, strands: Strands) {
 }
 
 pub fn Game.finish_count(edit self) {
+  // The guess that's scored is the one that was locked in.
+  claim if @phase != old @phase { old @phase == :counting(@served[@round].guess) }
+
   :counting(guess) = @phase else return
   if not @has_settled() { return }
   @served.push(Bowl { routine: @routine, guess })
