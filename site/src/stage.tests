@@ -68,3 +68,15 @@ test "the graph has the count and the gut after each move, on either scale" {
     expect is_teal(graph_color(tab, column, 7, F64(felt[column]).log10() / 3.0))
   }
 }
+
+test "with reduced motion, the count cuts straight to the first ten strands" {
+  set_time_limit(3m)
+  tab = start_game()
+  tab.set_reduced_motion(true)
+  _ = watch(tab)
+  guess(tab, ten)
+  wait(250ms)
+  first_look = List.filled_by(30, x => color_at(tab, at(F64(x) * 12.0, 150.0)))
+  wait(1500ms)
+  expect List.filled_by(30, x => color_at(tab, at(F64(x) * 12.0, 150.0))) == first_look
+}
