@@ -20,6 +20,7 @@ h1, h2, h3, p { margin: 0; }
 h2 { font: 700 1.75rem/1.2 var(--font-heading); font-variant-numeric: lining-nums; }
 button { min-height: 2.75rem; padding-inline: 1.1rem; }
 button:not([class]) { background: var(--rule); }
+button.icon { width: 2.75rem; padding: 0; background: none; color: var(--faint); }
 button:enabled:hover { filter: brightness(1.12); }
 button.primary { background: var(--truth); color: var(--night); font-weight: 700; padding-inline: 1.6rem; }
 

@@ -17,8 +17,15 @@ live description = match session.phase {
   :finished => "A graph of each bowl's count, against your guess"
 }
 
+// In a short window, reaching the slider scrolls the cook partly out of sight.
+task show_the_cook {
+  run while session.phase == :watching
+
+  Window.scroll_into_view("stage")
+}
+
 pub view Stage() {
-  <div class="stage">
+  <div id="stage">
     <canvas role="img" aria-label={@description} on.mount={await animate(element)}></canvas>
     if session.phase == :reviewing {
       <label>

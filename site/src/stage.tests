@@ -1,4 +1,4 @@
-import test_tabs { BrowserTab, TestColor, becomes_true, css, wait }
+import test_tabs { BrowserTab, TestColor, becomes_true, css, open_tab, wait }
 import ./art/geometry { at }
 import ./art/sheaves
 import ./pixels { color_at, graph_color, is_gold, is_teal }
@@ -79,4 +79,39 @@ test "with reduced motion, the count cuts straight to the first ten strands" {
   first_look = List.filled_by(30, x => color_at(tab, at(F64(x) * 12.0, 150.0)))
   wait(1500ms)
   expect List.filled_by(30, x => color_at(tab, at(F64(x) * 12.0, 150.0))) == first_look
+}
+
+// Whether any noodles cross an upright line, which is given in the stall's own units.
+fn has_noodles(tab: BrowserTab, x: F64, top: F64, height: Size) -> Bool {
+  box = tab.bounding_box(css("canvas"))
+  start = at(box.width / 2.0, 0.0).plus(at(x, top).times(box.height / 560.0))
+  List.filled_by(height, down => color_at(tab, start.plus(at(0.0, F64(down))))).any(is_dough)
+}
+
+test "the cook acts out the move that's named, and what's tossed waits on the tray" {
+  set_time_limit(3m)
+  tab = open_tab("/")
+  tab.set_frame_rate(10)
+  var seen = List<Text>()
+  for _ in 0..6 {
+    // Each wait ends just before the middle of a move.
+    wait(1700ms)
+    var sights = tab.texts(css(".showing b"))
+    if has_noodles(tab, 180.0, 140.0, 50) { sights.push("air") }
+    if has_noodles(tab, 194.0, 480.0, 20) { sights.push("tray") }
+    seen.push(sights.join(", "))
+  }
+
+  expect seen == ["Fold ×2", "Cut ×2", "Toss ÷2, air", "Thirds ×3, tray", "Join +, tray", ""]
+}
+
+test "on a phone that's held sideways, each routine starts with the whole cook in sight" {
+  set_time_limit(3m)
+  tab = start_game()
+  tab.resize(844, 390)
+  _ = play_bowl(tab, ten)
+  expect tab.bounding_box(css("canvas")).y < 0.0
+  tab.click("Next bowl")
+  wait(1s)
+  expect tab.bounding_box(css("canvas")).y >= 0.0
 }

@@ -27,6 +27,7 @@ input::-webkit-slider-thumb {
   appearance: none;
   background: var(--gut);
   box-shadow: var(--halo, none);
+  outline: none;
 }
 
 input::-moz-range-thumb {
