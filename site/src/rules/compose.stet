@@ -1,14 +1,17 @@
 // Making up a routine.
 import random { Rng }
-import ./routine { Handful, Move, Routine }
+import ./routine { Handful, Move, Routine, most_strands }
 
 // Any more would be a test of patience, and wouldn't fit along the graph.
 const most_moves = 30
 
 const attempts = 300
 
+// More than any opening handful.
+pub type Target = Int where it > 5
+
 // A routine uses only the moves of its `repertoire`, and ends once it has `target` strands.
-pub data Order { repertoire: List<Move>, target: Int, special: Move? = none }
+pub data Order { repertoire: List<Move>, target: Target, special: Move? = none }
 
 // How readily the cook picks a move, when it's possible.
 table habit(move: Move) -> F64 {
@@ -38,6 +41,7 @@ pub fn features(routine: Routine, move: Move) -> Bool {
 // attempt does, the largest is served.
 pub fn compose(order: Order, edit rng: Rng) -> Routine {
   claim if order.special is some(special) { features(result, special) }
+  claim result.count() > 5
 
   var largest = drill(order.special else :fold)
   for _ in 0..attempts {
@@ -79,6 +83,7 @@ fn weight(move: Move, routine: Routine, special: Move?) -> F64 {
 // The cook falls back on three rounds of practice, if no attempt has the right moves.
 fn drill(move: Move) -> Routine {
   claim features(result, move)
+  claim result.count() > 5
 
   var routine = Routine(4)
   practice(edit routine, move)
@@ -87,7 +92,18 @@ fn drill(move: Move) -> Routine {
   routine
 }
 
+spec fn all_strands(routine: Routine) -> Int {
+  routine.count() + routine.stages[routine.moves.size].aside
+}
+
 fn practice(edit routine: Routine, move: Move) {
+  // There's room for every move, so none is refused.
+  proved require 4 * all_strands(routine) <= most_strands
+  claim routine.count() >= 2 * old routine.count()
+  claim all_strands(routine) <= 4 * all_strands(old routine)
+  claim routine.times(move) == old routine.times(move) + 1
+  claim routine.moves.size <= old routine.moves.size + (if move is :toss | :join { 4 } else { 1 })
+
   if move is :toss | :join {
     _ = routine.add(:fold)
     _ = routine.add(:toss)

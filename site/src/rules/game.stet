@@ -11,6 +11,11 @@ const settling_time = 400
 
 pub type Phase = watching | guessing | counting(guess: Strands) | reviewing | finished
 
+// The count is on the guessing scale, and it has grown, which the gut's line needs.
+spec fn is_fit_to_serve(routine: Routine) -> Bool {
+  5 <= routine.count() <= 10_000_000 and routine.count() > routine.start()
+}
+
 pub type Game {
   rng: Rng,
   // A bowl is added once it's been counted, so that the score can't spoil the count.
@@ -32,6 +37,8 @@ pub type Game {
   claim if @special is some(special) {
     features(@routine, special) and @routine.moves.count(move => move == special) >= 3
   }
+  claim is_fit_to_serve(@routine)
+  claim every bowl in @served { is_fit_to_serve(bowl.routine) }
 
 pub fn Game.new(seed: Int) -> Game {
   var rng = random.new(seed)

@@ -6,7 +6,7 @@ test "whatever its special, a course makes at least its lowest target" {
     for target in [course.lowest, course.highest] {
       for _ in 0..10 {
         routine = Course { ..course, lowest: target, highest: target }.cook(special, edit rng)
-        expect F64(routine.count()) >= course.lowest
+        expect routine.count() >= course.lowest
       }
     }
   }
@@ -16,7 +16,7 @@ test "without a special, a course reaches its highest target" {
   course = each(courses)
   var rng = random.new(3)
   for _ in 0..10 {
-    expect F64(Course { ..course, lowest: course.highest }.cook(none, edit rng).count())
+    expect Course { ..course, lowest: course.highest }.cook(none, edit rng).count()
       >= course.highest
   }
 }
