@@ -16,6 +16,9 @@ spec fn is_fit_to_serve(routine: Routine) -> Bool {
   5 <= routine.count() <= 10_000_000 and routine.count() > routine.start()
 }
 
+// When a move begins, in milliseconds. The opening handful has the first two seconds.
+spec fn start_of_move(index: Int, pace: Int) -> Int { 2000 + index * pace }
+
 pub type Game {
   rng: Rng,
   // A bowl is added once it's been counted, so that the score can't spoil the count.
@@ -39,8 +42,23 @@ pub type Game {
   }
   claim is_fit_to_serve(@routine)
   claim every bowl in @served { is_fit_to_serve(bowl.routine) }
+  // A routine plays from its opening, and is never swapped or hurried. The game asks for a guess
+  // only after a frame in which the last move was already over.
+  claim every method {
+    if old @phase != :watching {
+      if @phase == :watching { @elapsed == 0 }
+    } else if @phase == :watching {
+      @routine == old @routine and old @elapsed <= @elapsed <= old @elapsed + 250
+    } else {
+      @routine == old @routine
+        and @phase == :guessing
+        and old @elapsed >= start_of_move(@routine.moves.size, courses[@round].pace)
+    }
+  }
 
 pub fn Game.new(seed: Int) -> Game {
+  claim result.round == 0 and result.phase == :watching and result.elapsed == 0
+
   var rng = random.new(seed)
   routine = courses[0].cook(none, edit rng)
   Game { rng, routine }
@@ -54,7 +72,18 @@ pub fn Game.is_last_round(self) -> Bool { @round == courses.size - 1 }
 
 fn Game.routine_timeline(self) -> Timeline { timing.of_routine(@routine, courses[@round].pace) }
 
-pub fn Game.routine_cue(self) -> Cue { @routine_timeline().cue(@elapsed) }
+pub fn Game.routine_cue(self) -> Cue {
+  // Each move is the one to show for the whole of its time, at this bowl's pace.
+  spec pace = courses[@round].pace
+  claim match result {
+    :opening(_) => @elapsed < start_of_move(0, pace)
+    :step(index, _) => 0 <= index < @routine.moves.size
+      and start_of_move(index, pace) <= @elapsed < start_of_move(index + 1, pace)
+    :pause => @elapsed >= start_of_move(@routine.moves.size, pace)
+  }
+
+  @routine_timeline().cue(@elapsed)
+}
 
 // The running total, while a bundle is being counted.
 pub fn Game.counted(self) -> Int {
@@ -69,6 +98,14 @@ pub fn Game.coming_special(self) -> Move? {
 
 pub fn Game.tick(edit self, milliseconds: Int) {
   claim @routine == old @routine and @elapsed <= old @elapsed + longest_frame
+
+  // The game keeps real time, unless a frame is late.
+  claim if @phase == old @phase { @elapsed == old @elapsed + milliseconds.clamp(0, 250) }
+
+  // The question does come, within half a second of the last move.
+  claim if @phase == :watching {
+    @elapsed < start_of_move(@routine.moves.size, courses[@round].pace) + 500
+  }
 
   @elapsed += milliseconds.clamp(0, longest_frame)
   match @phase {
