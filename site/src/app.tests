@@ -6,13 +6,16 @@ import ./player {
 
 with test_tabs
 
-test "the true count is what the called moves make, and the guess is scored against it" {
+test "each bowl runs at its own pace, and is scored against what the called moves make" {
   set_time_limit(3m)
   tab = start_game()
   var score = 0
   for round in 1..=7 {
     expect tab.has_text(css(".course"), "Bowl {round} of 7")
-    truth = play_bowl(tab, thousand).count()
+    seen = play_bowl(tab, thousand)
+    pace = [900, 800, 740, 680, 620, 560, 500][round - 1]
+    expect (seen.move_time - seen.moves.size * pace).abs() < 250
+    truth = seen.count()
     points = expected_points(1000, truth)
     score += points
     expect tab.texts(css("h2")) == ["{truth.with_commas()} noodles. You guessed 1,000."]

@@ -2,7 +2,8 @@
 import test_tabs { BrowserTab, css, open_tab, wait }
 
 // The moves that were called out, and the strands in hand before the first and after each.
-pub data Seen { moves: List<Text>, counts: List<Int> }
+// `move_time` is the milliseconds that all the moves took, to within a frame.
+pub data Seen { moves: List<Text>, counts: List<Int>, move_time: Int = 0 }
 
 pub fn Seen.count(self) -> Int { @counts[@counts.size - 1] }
 
@@ -24,7 +25,9 @@ pub fn watch(tab: BrowserTab) -> Seen {
     wait(250ms)
     call = tab.texts(css(".figure"))[0]
     if call == "?" { return seen }
-    if call == last_call or call == "Done!" { continue }
+    if call.starts_with("Starting") or call == "Done!" { continue }
+    seen.move_time += 250
+    if call == last_call { continue }
     last_call = call
     move =
       call.strip_prefix("{seen.moves.size + 1}. ") else panic("a move was skipped before {call}")

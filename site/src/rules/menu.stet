@@ -20,6 +20,11 @@ pub const courses: List<Course> = [
   Course { repertoire: Move.all, lowest: 200_000, highest: 4_000_000, pace: 500 },
 ]
 
+pub proof fn each_bowl_is_faster_than_the_last() {
+  claim courses.size == 7 and courses[0].pace == 900 and courses[6].pace == 500
+  claim every round in 1..7 { courses[round].pace < courses[round - 1].pace }
+}
+
 // Each doubling between the lowest target and the highest is equally likely.
 pub fn Course.cook(self, special: Move?, edit rng: Rng) -> Routine {
   stretch = (F64(@highest) / F64(@lowest)).pow(rng.float())
