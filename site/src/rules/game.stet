@@ -55,6 +55,23 @@ pub type Game {
         and old @elapsed >= start_of_move(@routine.moves.size, courses[@round].pace)
     }
   }
+  // A bowl that's been recorded is never changed or removed.
+  claim every method {
+    @served.size >= old @served.size and @served[..old @served.size] == old @served
+  }
+  // A guess that's locked in stays so, until it's recorded with the routine that it was for.
+  claim every method {
+    if old @phase is :counting(guess) and @phase != old @phase {
+      @served == old @served + [Bowl { routine: old @routine, guess }]
+    } else {
+      @served == old @served
+    }
+  }
+  // The next routine comes only after a review, and the bill only after the seventh.
+  claim every method {
+    @routine == old @routine or (old @phase == :reviewing and @phase == :watching)
+  }
+  claim if @phase == :finished { @served.size == 7 }
 
 pub fn Game.new(seed: Int) -> Game {
   claim result.round == 0 and result.phase == :watching and result.elapsed == 0
