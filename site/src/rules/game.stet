@@ -3,6 +3,7 @@ import random { Rng }
 import ./compose { features }
 import ./menu { courses, tasting_bowls }
 import ./routine { Move, Routine, Strands }
+import ./scoring
 import ./timing { Cue, Timeline, longest_frame }
 import ./trouble { Bowl, next_special }
 
@@ -81,7 +82,11 @@ pub fn Game.new(seed: Int) -> Game {
   Game { rng, routine }
 }
 
-pub fn Game.score(self) -> Int { @served.sum(bowl => Int(bowl.points())) }
+pub fn Game.score(self) -> Int {
+  claim result == @served.sum(bowl => scoring.points(bowl.guess, bowl.routine.count()))
+
+  @served.sum(bowl => Int(bowl.points()))
+}
 
 pub fn Game.has_settled(self) -> Bool { @elapsed >= settling_time }
 

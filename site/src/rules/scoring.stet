@@ -13,6 +13,15 @@ pub fn points(guess: Strands, truth: Strands) -> Points {
   claim if guess == truth { result == 100 }
   claim if guess == 2 * truth or 2 * guess == truth { result == 50 }
 
+  // The percentage is rounded down, except that 90 or more counts as 100.
+  spec smaller = min(guess, truth)
+  spec larger = max(guess, truth)
+  claim if 100 * smaller >= 90 * larger {
+    result == 100
+  } else {
+    result * larger <= 100 * smaller < (result + 1) * larger
+  }
+
   percent = 100 * min(guess, truth) / max(guess, truth)
   if percent >= bullseye { full_points } else { percent }
 }
