@@ -25,3 +25,14 @@ test "there's no special until a point has been lost" {
   expect next_special([], none) is none
   expect next_special(three_bowls()[..1], none) is none
 }
+
+test "the higher average is the special, even if both round to the same trouble" {
+  // These lose 49 and 50 points, so folds average 49.1 and thirds 50.
+  bowls = [
+    Bowl { routine: scripted(5, List.filled(8, Move.fold)), guess: 2500 },
+    Bowl { routine: scripted(4, [:fold, :thirds]), guess: 12 },
+  ]
+  expect bowls.map(bowl => Int(bowl.points())) == [51, 50]
+  expect trouble(bowls, :fold) == 50 and trouble(bowls, :thirds) == 50
+  expect next_special(bowls, none) == :thirds
+}
