@@ -1,7 +1,7 @@
 // One bowl's count after each move, against the player's gut.
 import ../rules/intuition
 import ../rules/trouble { Bowl }
-import ./axis
+import ./axis { Axis }
 import ./geometry { Point, at, ease }
 import ./ink { Frame, Pen, disc, faded, line, shape }
 import ./plot { Plot }
@@ -9,9 +9,7 @@ import ./plot { Plot }
 // The lines grow from left to right as `progress` goes from 0 to 1.
 pub fn draw(pen: Pen, frame: Frame, bowl: Bowl, is_logarithmic: Bool, progress: F64) {
   routine = bowl.routine
-  most = max(routine.count(), bowl.guess)
-  counts = if is_logarithmic { axis.tenfold(most) } else { axis.plain(most) }
-  graph = Plot { frame, axis: counts, columns: routine.stages.size }
+  graph = Plot { frame, axis: axis_for(bowl, is_logarithmic), columns: routine.stages.size }
   graph.draw_grid(pen)
   is_roomy = graph.column_width() > 84.0
   if graph.column_width() > 40.0 { graph.label_column(pen, 0, "Start") }
@@ -32,6 +30,13 @@ pub fn draw(pen: Pen, frame: Frame, bowl: Bowl, is_logarithmic: Bool, progress: 
   if progress >= 1.0 { label_ends(pen, graph, bowl) }
   ink.key(pen, "The noodles", at(12.0, 10.0), ink.gold)
   ink.key(pen, "Your gut, from your guess", at(12.0, 36.0), ink.teal)
+}
+
+// A routine that ends with a toss is highest before its end.
+fn axis_for(bowl: Bowl, is_logarithmic: Bool) -> Axis {
+  counts = bowl.routine.stages.map(stage => Int(stage.held)) + intuition.felt_counts(bowl)
+  most = counts.max() else panic("a routine has an opening stage")
+  if is_logarithmic { axis.tenfold(most) } else { axis.plain(most) }
 }
 
 fn trail(graph: Plot, counts: [Int], progress: F64) -> List<Point> {
