@@ -1,4 +1,5 @@
 import widgets/toasts
+import ./audience { Audience, NoAudience }
 import ./panels/bill { Bill }
 import ./panels/counting { Counting }
 import ./panels/guessing { Guessing }
@@ -9,6 +10,8 @@ import ./rules/menu { courses }
 import ./session
 import ./sound { SoundSwitch }
 import ./stage { Stage }
+
+with Audience = NoAudience {}
 
 view Page() {
   <div class="page dark">

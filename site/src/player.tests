@@ -1,9 +1,9 @@
 // Helpers that play the page as a person would, knowing only what it shows.
 import test_tabs { BrowserTab, css, open_tab, wait }
 
-// The moves that were called out, and the strands in hand before the first and after each.
-// `move_time` is the milliseconds that all the moves took, to within a frame.
-pub data Seen { moves: List<Text>, counts: List<Int>, move_time: Int = 0 }
+// The moves that were called out, and the strands in hand and on the tray before the first and
+// after each. `move_time` is the milliseconds that all the moves took, to within a frame.
+pub data Seen { moves: List<Text>, counts: List<Int>, trays: List<Int> = [0], move_time: Int = 0 }
 
 pub fn Seen.count(self) -> Int { @counts[@counts.size - 1] }
 
@@ -17,31 +17,39 @@ pub fn start_game() -> BrowserTab {
 }
 
 // Follows a routine from its opening to its end, and does the arithmetic.
-pub fn watch(tab: BrowserTab) -> Seen {
-  var last_call = tab.texts(css(".figure"))[0], tray = 0
-  var held = last_call.words().list()[2].to_int() else panic("no opening in {last_call}")
-  var seen = Seen { moves: [], counts: [held] }
+pub fn watch(tab: BrowserTab) -> Seen { watch_closely(tab, 250, _ => {}) }
+
+// Also calls `look` with what's been seen so far, every `glance` milliseconds of every move.
+pub fn watch_closely(tab: BrowserTab, glance: Int, look: fn(Seen)) -> Seen {
+  var last_call = tab.texts(css(".figure"))[0]
+  start = last_call.words().list()[2].to_int() else panic("no opening in {last_call}")
+  var seen = Seen { moves: [], counts: [start] }
   loop {
-    wait(250ms)
+    wait(Duration.from_ms(glance))
     call = tab.texts(css(".figure"))[0]
     if call == "?" { return seen }
-    if call.starts_with("Starting") or call == "Done!" { continue }
-    seen.move_time += 250
-    if call == last_call { continue }
+    if (call == last_call and seen.moves.is_empty()) or call == "Done!" { continue }
+    if call != last_call { seen.follow(call) }
     last_call = call
-    move =
-      call.strip_prefix("{seen.moves.size + 1}. ") else panic("a move was skipped before {call}")
-    (held, tray) = match move {
-      "Fold" | "Cut" => (held * 2, tray)
-      "Thirds" => (held * 3, tray)
-      "Toss" if held % 2 == 0 => (held / 2, tray + held / 2)
-      "Join" if tray > 0 => (held + tray, 0)
-      else => panic("can't {move} with {held} in hand and {tray} on the tray")
-    }
-
-    seen.moves.push(move)
-    seen.counts.push(held)
+    seen.move_time += glance
+    look(seen)
   }
+}
+
+fn Seen.follow(edit self, call: Str) {
+  move = call.strip_prefix("{@moves.size + 1}. ") else panic("a move was skipped before {call}")
+  (held, tray) = (@count(), @trays[@moves.size])
+  (new_held, new_tray) = match move {
+    "Fold" | "Cut" => (held * 2, tray)
+    "Thirds" => (held * 3, tray)
+    "Toss" if held % 2 == 0 => (held / 2, tray + held / 2)
+    "Join" if tray > 0 => (held + tray, 0)
+    else => panic("can't {move} with {held} in hand and {tray} on the tray")
+  }
+
+  @moves.push(move)
+  @counts.push(new_held)
+  @trays.push(new_tray)
 }
 
 // Slider positions for round guesses. There are 30 to each power of ten.
@@ -57,11 +65,15 @@ pub fn guess(tab: BrowserTab, position: Int) {
 // Plays one bowl as far as its review.
 pub fn play_bowl(tab: BrowserTab, position: Int) -> Seen {
   seen = watch(tab)
+  guess_and_skip(tab, position)
+  seen
+}
+
+pub fn guess_and_skip(tab: BrowserTab, position: Int) {
   guess(tab, position)
   wait(750ms)
   tab.click("Skip")
   wait(750ms)
-  seen
 }
 
 pub fn expected_points(guessed: Int, truth: Int) -> Int {

@@ -1,6 +1,7 @@
 // The colors and the simple marks that every picture is made of.
 import browser
 import math { tau }
+import ../audience { Audience, Label }
 import ./geometry { Point, at }
 
 pub type Pen = CanvasRenderingContext2D
@@ -81,6 +82,7 @@ pub fn write(
   pen.text_align = align
   pen.text_baseline = :middle
   pen.fill_text(text, place.x, place.y)
+  Audience.see(Label { text, place, color })
 }
 
 // Words on a dark pill, which can be read over anything.
