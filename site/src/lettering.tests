@@ -1,8 +1,13 @@
 // The words and figures that are drawn on the canvas.
-import test_tabs { wait }
+import test_tabs { BrowserTab, becomes_true, css, wait }
+import ./art/geometry { at }
+import ./art/ink { dough, faint, gold, teal }
 import ./audience { Audience }
-import ./player { guess_and_skip, start_game, thousand, watch_closely }
-import ./spectator { Memory, Spectator, words }
+import ./pixels { color_at, graph_point, is_gold }
+import ./player {
+  Seen, guess, guess_and_skip, hundred, play_bowl, start_game, thousand, watch, watch_closely,
+}
+import ./spectator { Memory, Spectator, words, words_in, words_near }
 
 with test_tabs
 with Audience, Memory = Spectator()
@@ -29,5 +34,92 @@ test "the placard shows the opening handful, then each move as it's called, and 
     expect words() == ["?", "strands"]
     guess_and_skip(tab, thousand)
     tab.click("Next bowl")
+  }
+}
+
+// What's written under each of a graph's columns, from left to right.
+fn column_labels(tab: BrowserTab, columns: Size) -> List<Text> {
+  List.filled_by(columns, column => {
+    words_near(graph_point(tab, column, columns, 0.0).plus(at(0.0, 22.0)), 9.0, faint).join("|")
+  })
+}
+
+// What's written beside a graph at some evenly spaced heights, from bottom to top.
+fn axis_labels(tab: BrowserTab, ticks: Size) -> List<Text> {
+  List.filled_by(ticks, tick => {
+    y = graph_point(tab, 0, 1, F64(tick) / F64(ticks - 1)).y
+    words_near(at(46.0, y), 3.0, faint).join("|")
+  })
+}
+
+test "the graph names its moves in order, and ends its lines with the count and the guess" {
+  set_time_limit(5m)
+  tab = start_game()
+  for _ in 0..3 {
+    seen = play_bowl(tab, thousand)
+    wait(1s)
+    columns = seen.counts.size
+    expect column_labels(tab, columns)[1..] == seen.moves.map(move => "{sign_of(move)}")
+    expect words_in(gold) == [seen.count().with_commas(), "The noodles"]
+    expect words_in(teal) == ["1,000", "Your gut, from your guess"]
+
+    tab.click("Next bowl")
+  }
+}
+
+test "a wide graph spells out its moves, and has each figure where it belongs" {
+  set_time_limit(3m)
+  tab = start_game()
+  seen = play_bowl(tab, hundred)
+  expect seen.count() == 192 and seen.moves != seen.moves.reversed()
+  tab.resize(800, 1000)
+  wait(1s)
+  expect column_labels(tab, 7) == ["Start"] + seen.moves.map(move => "{move} {sign_of(move)}")
+  expect axis_labels(tab, 5) == ["0", "50", "100", "150", "200"]
+  expect words_near(graph_point(tab, 6, 7, 192.0 / 200.0), 40.0, gold) == ["192"]
+  expect words_near(graph_point(tab, 6, 7, 100.0 / 200.0), 40.0, teal) == ["100"]
+
+  // What the audience is told of is really painted there.
+  label = Memory.labels().first_where(label => label.text == "192") else panic("it was just seen")
+  expect List
+    .filled_by(20, x => color_at(tab, label.place.plus(at(F64(x - 10), -3.0))))
+    .any(is_gold)
+
+  tab.click("Log scale")
+  wait(250ms)
+  expect axis_labels(tab, 4) == ["1", "10", "100", "1k"]
+}
+
+test "the close-up labels its sheaves with sizes that add up to the count" {
+  set_time_limit(3m)
+  tab = start_game()
+  expect watch(tab).count() == 192
+  guess(tab, hundred)
+  wait(2s)
+  expect words().is_empty()
+  expect becomes_true(9s, () => tab.texts(css(".figure")) == ["192"])
+  expect words_in(dough) == ["100", "92"]
+  expect words_in(teal) == ["Within your guess"] and words_in(gold) == ["Beyond it"]
+}
+
+test "the bill's graph has each bowl's own count and guess" {
+  set_time_limit(5m)
+  tab = start_game()
+  guesses = [10, 5_000_000, 300, 70, 20_000, 1000, 400_000]
+  var bowls = List<Seen>()
+  for position in [5, 176, 49, 30, 104, 65, 143] {
+    bowls.push(play_bowl(tab, position))
+    tab.click(if bowls.size < 7 { "Next bowl" } else { "See the bill" })
+  }
+
+  tab.resize(900, 900)
+  wait(500ms)
+  expect column_labels(tab, 7) == List.filled_by(7, index => "Bowl {index + 1}")
+  expect axis_labels(tab, 8) == ["1", "10", "100", "1k", "10k", "100k", "1M", "10M"]
+  for column, seen in bowls {
+    for (count, color) in [(seen.count(), gold), (guesses[column], teal)] {
+      dot = graph_point(tab, column, 7, F64(count).log10() / 7.0)
+      expect words_near(dot, 25.0, color) == [count.with_commas()]
+    }
   }
 }

@@ -10,9 +10,13 @@ pub fn color_at(tab: BrowserTab, point: Point) -> TestColor {
   tab.color_at(css("canvas"), point.x, point.y)
 }
 
-// The color that's `height` of the way up one of a graph's columns.
-pub fn graph_color(tab: BrowserTab, column: Int, columns: Int, height: F64) -> TestColor {
+// The point that's `height` of the way up one of a graph's columns.
+pub fn graph_point(tab: BrowserTab, column: Int, columns: Int, height: F64) -> Point {
   box = tab.bounding_box(css("canvas"))
   x = 56.0 + (F64(column) + 0.5) * (box.width - 76.0) / F64(columns)
-  color_at(tab, at(x, box.height - 44.0 - height * (box.height - 128.0)))
+  at(x, box.height - 44.0 - height * (box.height - 128.0))
+}
+
+pub fn graph_color(tab: BrowserTab, column: Int, columns: Int, height: F64) -> TestColor {
+  color_at(tab, graph_point(tab, column, columns, height))
 }

@@ -1,4 +1,5 @@
 // An audience that remembers the words in the latest picture.
+import ./art/geometry { Point }
 import ./audience { Audience, Label }
 
 pub port Memory {
@@ -20,3 +21,12 @@ pub Spectator is Memory {
 }
 
 pub fn words() -> List<Text> { Memory.labels().map(label => label.text) }
+
+pub fn words_in(color: Str) -> List<Text> {
+  Memory.labels().filter(label => label.color == color).map(label => label.text)
+}
+
+// The words in this color that are within `reach` pixels of `point`.
+pub fn words_near(point: Point, reach: F64, color: Str) -> List<Text> {
+  Memory.labels().filter(label => label.color == color and label.place.minus(point).length() <= reach).map(label => label.text)
+}
