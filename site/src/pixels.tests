@@ -2,6 +2,8 @@
 import test_tabs { BrowserTab, TestColor, css }
 import ./art/geometry { Point, at }
 
+pub fn is_dough(color: TestColor) -> Bool { color.r > 200 and color.g > 190 }
+
 pub fn is_gold(color: TestColor) -> Bool { color.r > 200 and color.g > 150 and color.b < 130 }
 
 pub fn is_teal(color: TestColor) -> Bool { color.r < 150 and color.g > 170 and color.b > 170 }

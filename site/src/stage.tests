@@ -1,12 +1,10 @@
 import test_tabs { BrowserTab, TestColor, becomes_true, css, open_tab, wait }
 import ./art/geometry { at }
 import ./art/sheaves
-import ./pixels { color_at, graph_color, is_gold, is_teal }
+import ./pixels { color_at, graph_color, is_dough, is_gold, is_teal }
 import ./player { guess, hundred, play_bowl, start_game, ten, watch }
 
 with test_tabs
-
-fn is_dough(color: TestColor) -> Bool { color.r > 200 and color.g > 190 }
 
 test "the cook starts with as many strands as the page says" {
   set_time_limit(3m)
