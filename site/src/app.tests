@@ -44,6 +44,32 @@ test "the scale runs from a handful to millions" {
   expect tab.texts(css(".reading span")) == ["5", "a handful"]
 }
 
+test "a press on the scale, just above one of its marks, guesses what that mark says" {
+  set_time_limit(3m)
+  tab = start_game()
+  _ = watch(tab)
+  expect tab.texts(css(".marks span")) == ["10", "100", "1,000", "10k", "100k", "1M", "10M"]
+  for (width, is_touched) in [(390, true), (1280, false)] {
+    tab.resize(width, 800)
+    slider = tab.bounding_box("Your guess")
+    for index, mark in tab.bounding_boxes(css(".marks span")) {
+      (x, y) = (mark.x + mark.width / 2.0 - slider.x, slider.height / 2.0)
+      if is_touched {
+        tab.finger_down("Your guess", x, y)
+        tab.finger_up()
+      } else {
+        tab.point_at("Your guess", x, y)
+        tab.pointer_down()
+        tab.pointer_up()
+      }
+
+      strands = 10.pow(index + 1).with_commas()
+      expect tab.texts(css(".figure")) == [strands]
+      expect tab.attribute("Your guess", "aria-valuetext") == "{strands} strands"
+    }
+  }
+}
+
 test "a bowl can be played by keyboard, but Enter alone isn't a guess" {
   set_time_limit(3m)
   tab = start_game()

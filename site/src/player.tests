@@ -17,7 +17,9 @@ pub fn start_game() -> BrowserTab {
 }
 
 // Follows a routine from its opening to its end, and does the arithmetic.
-pub fn watch(tab: BrowserTab) -> Seen { watch_closely(tab, 250, _ => {}) }
+pub fn watch(tab: BrowserTab) -> Seen {
+  watch_closely(tab, 250, _ => {})
+}
 
 // Also calls `look` with what's been seen so far, every `glance` milliseconds of every move.
 pub fn watch_closely(tab: BrowserTab, glance: Int, look: fn(Seen)) -> Seen {

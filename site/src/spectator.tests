@@ -28,5 +28,7 @@ pub fn words_in(color: Str) -> List<Text> {
 
 // The words in this color that are within `reach` pixels of `point`.
 pub fn words_near(point: Point, reach: F64, color: Str) -> List<Text> {
-  Memory.labels().filter(label => label.color == color and label.place.minus(point).length() <= reach).map(label => label.text)
+  Memory.labels()
+    .filter(label => label.color == color and label.place.minus(point).length() <= reach)
+    .map(label => label.text)
 }
