@@ -1,4 +1,4 @@
-// A test can't read words off a canvas, so the page also passes them through this port.
+// A test can't read words off a canvas or hear a note, so the page also tells this port of them.
 import ./art/geometry { Point }
 
 // `place` is as the pen was given it, before any zoom or turn.
@@ -7,6 +7,7 @@ pub data Label { text: Text, place: Point, color: Text }
 pub port Audience {
   begin_picture()
   see(label: Label)
+  hear(frequency: F64)
 }
 
 // Outside a test, nobody is listening on the port.
@@ -16,4 +17,6 @@ pub NoAudience is Audience {
   fn begin_picture(self) {}
 
   fn see(self, _label: Label) {}
+
+  fn hear(self, _frequency: F64) {}
 }

@@ -2,6 +2,7 @@
 import browser
 import icons { Icon }
 import storage
+import ./audience { Audience }
 import ./rules/routine { Move }
 import ./session
 
@@ -50,7 +51,8 @@ fn play(pitches: [F64], length: F64 = 0.25) {
   context = @audio else return
   for index, pitch in pitches {
     start = context.current_time + 0.09 * F64(index)
-    tone = OscillatorNode(context, frequency: 261.63 * (pitch / 12.0).exp2(), type: :triangle)
+    frequency = 261.63 * (pitch / 12.0).exp2()
+    tone = OscillatorNode(context, frequency: frequency, type: :triangle)
     volume = GainNode(context)
     volume.gain.set_value_at_time(0.14, start)
     volume.gain.exponential_ramp_to_value_at_time(0.001, start + length)
@@ -58,6 +60,7 @@ fn play(pitches: [F64], length: F64 = 0.25) {
     volume.connect(context.destination)
     tone.start(start)
     tone.stop(start + length)
+    Audience.hear(frequency)
   }
 }
 
