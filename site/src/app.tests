@@ -145,6 +145,21 @@ test "the working lists the moves that were called, with the count after each" {
   expect tab.count(css("dialog")) == 0 and tab.is_focused("Move by move")
 }
 
+test "the working follows the tray through tosses and joins" {
+  set_time_limit(3m)
+  tab = start_game()
+  for _ in 0..2 {
+    _ = play_bowl(tab, thousand)
+    tab.click("Next bowl")
+  }
+
+  seen = play_bowl(tab, thousand)
+  expect seen.moves.has("Toss") and seen.moves.has("Join")
+  tab.click("Move by move")
+  expect tab.texts(css("tbody tr > :nth-child(2)")) == seen.counts.map(held => held.with_commas())
+  expect tab.texts(css("tbody tr > :nth-child(3)")) == seen.trays.map(tray => tray.with_commas())
+}
+
 test "the bill adds up the game, graphs it, and keeps the best score" {
   set_time_limit(5m)
   tab = start_game()

@@ -4,6 +4,7 @@ import ./audience { Audience, Label }
 
 pub port Memory {
   labels() -> List<Label>
+
   // The frequencies that have been played since this was last called.
   new_notes() -> List<F64>
 }

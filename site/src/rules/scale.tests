@@ -4,6 +4,20 @@ expect stops.first() == 5 and stops.last() == 10_000_000
 expect position(5) == 0.0 and position(10_000_000) == 1.0
 expect in_words(999) == "hundreds" and in_words(1000) == "thousands"
 
+test in_words {
+  9         => "a handful"
+  10        => "a mouthful"
+  24        => "dozens"
+  99        => "dozens"
+  100       => "hundreds"
+  9999      => "thousands"
+  10_000    => "tens of thousands"
+  99_999    => "tens of thousands"
+  100_000   => "hundreds of thousands"
+  999_999   => "hundreds of thousands"
+  1_000_000 => "millions"
+}
+
 test "the stops rise, and a count between two of them gets full points from one" {
   for i in 1..stops.size {
     (low, high) = (stops[i - 1], stops[i])
