@@ -41,6 +41,7 @@ pub type Game {
   claim if @special is some(special) {
     features(@routine, special) and @routine.moves.count(move => move == special) >= 3
   }
+  claim if @round < 3 { @special is none }
   claim is_fit_to_serve(@routine)
   claim every bowl in @served { is_fit_to_serve(bowl.routine) }
   // A routine plays from its opening, and is never swapped or hurried. The game asks for a guess
@@ -161,6 +162,9 @@ pub fn Game.finish_count(edit self) {
 pub fn Game.go_on(edit self) {
   claim @served == old @served
   claim if @round != old @round and @round >= 3 { @special == next_special(@served, old @special) }
+
+  // The special that the review announced is the one that's served.
+  claim if @round != old @round { @special == old @coming_special() }
 
   if @phase != :reviewing or not @has_settled() { return }
   if @is_last_round() {

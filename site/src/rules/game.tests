@@ -1,3 +1,5 @@
+import ./intuition { felt_counts }
+
 fn pass(edit game: Game, seconds: Int) {
   for _ in 0..seconds * 4 { game.tick(250) }
 }
@@ -51,4 +53,23 @@ test "a second press doesn't skip the count or the review" {
   game.finish_count()
   game.go_on()
   expect game.phase == :reviewing
+}
+
+test "the first three bowls introduce every move" (seed: u32) {
+  var game = Game(seed)
+  lessons: List<List<Move>> = [[:fold, :cut], [:fold, :thirds], [:fold, :toss, :join]]
+  for lesson in lessons {
+    expect Move.all.filter(move => game.routine.moves.has(move)) == lesson
+    serve(edit game, 100)
+  }
+}
+
+test "any seven guesses play out to a bill that can be graphed" (seed: u32, guesses: [Strands; 7]) {
+  var game = Game(seed)
+  for guess in guesses { serve(edit game, guess) }
+  expect game.phase == :finished and game.served.map(bowl => bowl.guess) == guesses
+  for bowl in game.served {
+    expect 4 <= bowl.routine.moves.size <= 30
+    expect felt_counts(bowl).last() == Int(bowl.guess)
+  }
 }
