@@ -33,7 +33,6 @@ pub proof fn over_costs_the_same_as_under(low: Strands, truth: Strands, high: St
 
   percent = 100 * low / truth
   prove percent * truth * high <= 100 * truth * truth < (percent + 1) * truth * high
-  prove percent * high <= 100 * truth < (percent + 1) * high
   prove 100 * truth / high == percent
 }
 
