@@ -69,9 +69,11 @@ pub type Game {
       @served == old @served
     }
   }
-  // The next routine comes only after a review, and the bill only after the seventh.
+  // A new routine or special comes only after a review, and the bill only after the seventh.
   claim every method {
-    @routine == old @routine or (old @phase == :reviewing and @phase == :watching)
+    if @routine != old @routine or @special != old @special {
+      old @phase == :reviewing and @phase == :watching
+    }
   }
   claim if @phase == :finished { @served.size == 7 }
 
