@@ -1,8 +1,30 @@
 // That what the page shows can be seen, on screens of every size.
-import test_tabs { css }
-import ./player { play_bowl, start_game, thousand }
+import test_tabs { BrowserTab, css, wait }
+import ./player { guess, play_bowl, start_game, thousand, watch }
 
 with test_tabs
+
+// Phones, upright and sideways, a tablet and a desktop.
+const screens = [(320, 568), (375, 667), (667, 331), (844, 340), (730, 900), (1280, 800)]
+
+// Returns the sizes at which `is_right` is false, and leaves the window small, as it's quick to
+// draw.
+fn screens_that_fail(tab: BrowserTab, is_right: fn() -> Bool) -> List<Text> {
+  var failed = List<Text>()
+  for (width, height) in screens {
+    tab.resize(width, height)
+    if not is_right() { failed.push("{width}×{height}") }
+  }
+
+  tab.resize(390, 700)
+  failed
+}
+
+// Nothing that holds words is too narrow for them, and nothing has to be scrolled sideways.
+fn screens_that_cut_words(tab: BrowserTab) -> List<Text> {
+  holders = css("html, main, h1, h2, h3, p, li, button, label, dialog, :has(> table), table *")
+  screens_that_fail(tab, () => not tab.overflows_horizontally(holders))
+}
 
 test "the working shows every digit of a count over 100,000" {
   set_time_limit(5m)
@@ -11,4 +33,27 @@ test "the working shows every digit of a count over 100,000" {
   tab.resize(1280, 800)
   tab.click("Move by move")
   expect not tab.overflows_horizontally(css("td, td *"))
+}
+
+test "no words are cut short at any point in a game, even with the longest guesses" {
+  set_time_limit(8m)
+  tab = start_game()
+  for round in 1..=7 {
+    expect screens_that_cut_words(tab) == []
+    _ = watch(tab)
+    tab.type("Your guess", "185")
+    expect screens_that_cut_words(tab) == []
+    tab.click("Count them")
+    wait(750ms)
+    expect screens_that_cut_words(tab) == []
+    tab.click("Skip")
+    wait(750ms)
+    expect screens_that_cut_words(tab) == []
+    tab.click("Move by move")
+    expect screens_that_cut_words(tab) == []
+    tab.click("Close")
+    tab.click(if round < 7 { "Next bowl" } else { "See the bill" })
+  }
+
+  expect screens_that_cut_words(tab) == []
 }
