@@ -41,7 +41,7 @@ dialog th { background: var(--panel); }
 @media (max-width: 720px) {
   h2 { font-size: 1.35rem; }
   .spread { flex-direction: column; align-items: stretch; }
-  dialog { padding: 1rem; }
-  dialog :is(th, td) { padding-inline: 0.4rem; font-size: 0.8rem; }
+  dialog { max-width: calc(100% - 1rem); padding: 1rem 0.75rem; }
+  dialog :is(th, td) { padding-inline: 0.2rem !important; font-size: 0.8rem; }
   .buttons > * { flex: 1 1 auto; }
 }

@@ -20,12 +20,15 @@ fn steps(bowl: Bowl) -> List<Step> {
 
 pub view Working(bowl: Bowl, on.close) {
   live columns = [
-    data_table.column("move", "Move", sortable: false, width: 84),
-    data_table.column("held", "In hand", sortable: false, width: 80, numeric: true),
-    data_table.column("aside", "On tray", sortable: false, width: 80, numeric: true),
-    data_table.column("felt", "Your gut", sortable: false, width: 80, numeric: true),
+    data_table.column("move", "Move", sortable: false),
+    data_table.column("held", "In hand", sortable: false, numeric: true),
+    data_table.column("aside", "On tray", sortable: false, numeric: true),
+    data_table.column("felt", "Your gut", sortable: false, numeric: true),
   ]
-  live rows = data_table.table(steps(bowl), step => step.move, @columns, is_paged: false)
+
+  // A page fits its columns to their longest cells, which an unpaged list doesn't.
+  live one_page = data_table.Query { page_size: bowl.routine.stages.size }
+  live rows = data_table.table(steps(bowl), step => step.move, @columns, query: @one_page)
 
   <dialog.Dialog aria-label="Move by move" on.close={on.close()}>
     <div class="panel">
