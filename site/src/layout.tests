@@ -57,3 +57,18 @@ test "no words are cut short at any point in a game, even with the longest guess
 
   expect screens_that_cut_words(tab) == []
 }
+
+fn is_in_sight(tab: BrowserTab, target: Str, window_height: Int) -> Bool {
+  box = tab.bounding_box(target)
+  box.y.round() >= 0.0 and (box.y + box.height).round() <= F64(window_height)
+}
+
+test "on a phone that's held sideways, the count plays in sight" {
+  set_time_limit(3m)
+  tab = start_game()
+  tab.resize(667, 331)
+  _ = watch(tab)
+  guess(tab, thousand)
+  wait(1s)
+  expect is_in_sight(tab, css("canvas"), 331)
+}
