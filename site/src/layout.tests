@@ -72,3 +72,35 @@ test "on a phone that's held sideways, the count plays in sight" {
   wait(1s)
   expect is_in_sight(tab, css("canvas"), 331)
 }
+
+test "every picture begins wholly in sight, and so does the slider, whatever the screen" {
+  set_time_limit(8m)
+  tab = start_game()
+  var hidden = List<Text>()
+
+  // The last bowl and the bill get the shortest screen.
+  for round, (width, height) in screens.reversed() + [(667, 331)] {
+    tab.resize(width, height)
+    if round > 0 { tab.click("Next bowl") }
+    wait(250ms)
+    var checks: List<(Text, Bool)> = [("the cook", is_in_sight(tab, css("canvas"), height))]
+    _ = watch(tab)
+    checks.push(("the slider", is_in_sight(tab, "Your guess", height)))
+    guess(tab, thousand)
+    wait(750ms)
+    checks.push(("the count", is_in_sight(tab, css("canvas"), height)))
+    checks.push(("its total", is_in_sight(tab, css(".figure"), height)))
+    tab.click("Skip")
+    wait(750ms)
+    checks.push(("the graph", is_in_sight(tab, css("canvas"), height)))
+    checks.push(("the verdict", is_in_sight(tab, css("h2"), height)))
+    for (sight, is_seen) in checks {
+      if not is_seen { hidden.push("{sight} at {width}×{height}") }
+    }
+  }
+
+  tab.click("See the bill")
+  wait(250ms)
+  expect hidden == []
+  expect is_in_sight(tab, css("canvas"), 331) and is_in_sight(tab, css("h2"), 331)
+}
