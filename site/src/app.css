@@ -61,3 +61,8 @@ main {
   .bowls li { width: min(32px, 8vw); }
   .dock { min-height: 18.75rem; padding: 0.9rem 1rem; }
 }
+
+/* A short window shows just the top of the panel below the picture, so its words start there. */
+@media (max-height: 480px) {
+  .dock { align-content: start; padding-top: 0.5rem; }
+}

@@ -18,9 +18,10 @@ live description = match session.phase {
   :finished => "A graph of each bowl's count, against your guess"
 }
 
-// In a short window, reaching the slider scrolls the cook partly out of sight.
-task show_the_cook {
-  run while session.phase == :watching
+// In a short window, reaching the slider or a button scrolls the picture out of sight.
+task show_each_picture {
+  run while session.has_begun and session.phase != :guessing
+  restart on session.phase
 
   Window.scroll_into_view("stage")
 }

@@ -108,6 +108,7 @@ test "on a phone that's held sideways, each routine starts with the whole cook i
   tab = start_game()
   tab.resize(844, 390)
   _ = play_bowl(tab, ten)
+  tab.scroll_by(css("canvas"), 0.0, 400.0)
   expect tab.bounding_box(css("canvas")).y < 0.0
   tab.click("Next bowl")
   wait(1s)
