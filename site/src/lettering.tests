@@ -3,7 +3,7 @@ import test_tabs { BrowserTab, becomes_true, css, wait }
 import ./art/geometry { at }
 import ./art/ink { dough, faint, gold, teal }
 import ./audience { Audience }
-import ./pixels { color_at, graph_point, is_gold }
+import ./pixels { color_at, graph_point, is_gold, is_teal }
 import ./player {
   Seen, guess, guess_and_skip, hundred, play_bowl, start_game, thousand, watch, watch_closely,
 }
@@ -88,6 +88,17 @@ test "a wide graph spells out its moves, and has each figure where it belongs" {
   tab.click("Log scale")
   wait(250ms)
   expect axis_labels(tab, 4) == ["1", "10", "100", "1k"]
+}
+
+test "on a small phone, the key doesn't cover a guess at the top of the graph" {
+  set_time_limit(3m)
+  tab = start_game()
+  _ = play_bowl(tab, 185)
+  tab.resize(320, 568)
+  wait(1s)
+  label = Memory.labels().first_where(label => label.text == "10,000,000") else panic("no guess")
+  tops_of_digits = List.filled_by(30, x => color_at(tab, label.place.minus(at(F64(x), 4.0))))
+  expect tops_of_digits.any(is_teal)
 }
 
 test "the close-up labels its sheaves with sizes that add up to the count" {
