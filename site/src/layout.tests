@@ -1,29 +1,37 @@
 // That what the page shows can be seen, on screens of every size.
-import test_tabs { BrowserTab, css, wait }
+import test_tabs { BrowserTab, becomes_true, css, wait }
+import ./art/geometry { Area, at }
+import ./audience { Audience }
 import ./player { guess, play_bowl, start_game, thousand, watch }
+import ./rules/scale { stops }
+import ./spectator { Memory, Spectator, words_under }
 
 with test_tabs
+with Audience, Memory = Spectator()
 
 // Phones, upright and sideways, a tablet and a desktop.
 const screens = [(320, 568), (375, 667), (667, 331), (844, 340), (730, 900), (1280, 800)]
 
-// Returns the sizes at which `is_right` is false, and leaves the window small, as it's quick to
-// draw.
-fn screens_that_fail(tab: BrowserTab, is_right: fn() -> Bool) -> List<Text> {
-  var failed = List<Text>()
+// What `find` finds on each screen. It leaves the window small, as that's quick to draw.
+fn on_each_screen(tab: BrowserTab, find: fn() -> List<Text>) -> List<Text> {
+  var found = List<Text>()
   for (width, height) in screens {
     tab.resize(width, height)
-    if not is_right() { failed.push("{width}×{height}") }
+    found.append(find().map(fault => "{fault} at {width}×{height}"))
   }
 
   tab.resize(390, 700)
-  failed
+  found
 }
 
 // Nothing that holds words is too narrow for them, and nothing has to be scrolled sideways.
 fn screens_that_cut_words(tab: BrowserTab) -> List<Text> {
   holders = css("html, main, h1, h2, h3, p, li, button, label, dialog, :has(> table), table *")
-  screens_that_fail(tab, () => not tab.overflows_horizontally(holders))
+  on_each_screen(tab, () => if tab.overflows_horizontally(holders) {
+    ["words are cut"]
+  } else {
+    []
+  })
 }
 
 test "the working shows every digit of a count over 100,000" {
@@ -103,4 +111,55 @@ test "every picture begins wholly in sight, and so does the slider, whatever the
   wait(250ms)
   expect hidden == []
   expect is_in_sight(tab, css("canvas"), 331) and is_in_sight(tab, css("h2"), 331)
+}
+
+// The words in the next picture that are under a label or the switch, or run off the canvas.
+fn unreadable_words(tab: BrowserTab) -> List<Text> {
+  wait(250ms)
+  canvas = tab.bounding_box(css("canvas"))
+  var words = Memory.covered_words()
+  for label in Memory.labels() {
+    Area { corner, width, height } = label.area
+    is_inside =
+      0.0 <= corner.x <= canvas.width - width and 0.0 <= corner.y <= canvas.height - height
+    if not is_inside { words.push(label.text) }
+  }
+
+  if tab.count(css("#stage label")) > 0 {
+    switch = tab.bounding_box(css("#stage label"))
+    corner = at(switch.x - canvas.x, switch.y - canvas.y)
+    words.append(words_under(Memory.labels(), Area {
+      corner,
+      width: switch.width,
+      height: switch.height,
+    }))
+  }
+
+  words
+}
+
+test "every word on a finished close-up or a graph can be read, whatever the screen" {
+  set_time_limit(10m)
+  tab = start_game()
+  var unreadable = List<Text>()
+  for round in 1..=7 {
+    truth = watch(tab).count()
+
+    // A close guess crowds the two figures together, and the highest makes the longest figure.
+    guess(tab, if round is 2 | 3 { 185 } else { stops.partition_point(stop => stop < truth) - 1 })
+    expect becomes_true(15s, () => tab.texts(css(".figure")) == [truth.with_commas()])
+    (width, height) = screens[0]
+    tab.resize(width, height)
+    wait(750ms)
+    unreadable.append(unreadable_words(tab))
+    wait(2500ms)
+    for _ in 0..2 {
+      unreadable.append(on_each_screen(tab, () => unreadable_words(tab)))
+      tab.click("Log scale")
+    }
+
+    tab.click(if round < 7 { "Next bowl" } else { "See the bill" })
+  }
+
+  expect unreadable + on_each_screen(tab, () => unreadable_words(tab)) == []
 }

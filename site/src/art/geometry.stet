@@ -1,5 +1,7 @@
 pub data Point { x: F64, y: F64 }
 
+pub data Area { corner: Point, width: F64, height: F64 }
+
 pub fn at(x: F64, y: F64) -> Point { Point { x, y } }
 
 pub fn Point.plus(self, other: Point) -> Point { at(@x + other.x, @y + other.y) }

@@ -2,7 +2,7 @@
 import browser
 import math { tau }
 import ../audience { Audience, Label }
-import ./geometry { Point, at }
+import ./geometry { Area, Point, at }
 
 pub type Pen = CanvasRenderingContext2D
 
@@ -82,21 +82,35 @@ pub fn write(
   pen.text_align = align
   pen.text_baseline = :middle
   pen.fill_text(text, place.x, place.y)
-  Audience.see(Label { text, place, color })
+  Audience.see(Label { text, place, area: area_of(pen.measure_text(text), place), color })
+}
+
+fn area_of(letters: TextMetrics, place: Point) -> Area {
+  (left, ascent) = (letters.actual_bounding_box_left, letters.actual_bounding_box_ascent)
+  Area {
+    corner: place.minus(at(left, ascent)),
+    width: left + letters.actual_bounding_box_right,
+    height: ascent + letters.actual_bounding_box_descent,
+  }
+}
+
+fn pill(pen: Pen, corner: Point, width: F64, height: F64) {
+  slab(pen, corner, width, height, veil, rounding: height / 2.0)
+  Audience.cover(Area { corner, width, height })
 }
 
 // Words on a dark pill, which can be read over anything.
 pub fn tag(pen: Pen, text: Str, center: Point, size: F64, color: Str) {
   width = text_width(pen, text, label_font(size)) + size
   corner = center.minus(at(width / 2.0, size * 0.8))
-  slab(pen, corner, width, size * 1.5, veil, rounding: size)
+  pill(pen, corner, width, size * 1.5)
   write(pen, text, center, label_font(size), color)
 }
 
 // One line of a picture's key, which says what a color means.
 pub fn key(pen: Pen, text: Str, corner: Point, color: Str) {
   font = label_font(13.0)
-  slab(pen, corner, text_width(pen, text, font) + 40.0, 28.0, veil, rounding: 14.0)
+  pill(pen, corner, text_width(pen, text, font) + 40.0, 28.0)
   disc(pen, corner.plus(at(15.0, 14.0)), 5.0, color)
   write(pen, text, corner.plus(at(28.0, 15.0)), font, color, align: :left)
 }
