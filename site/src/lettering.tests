@@ -61,7 +61,7 @@ test "the graph names its moves in order, and ends its lines with the count and 
     columns = seen.counts.size
     expect column_labels(tab, columns)[1..] == seen.moves.map(move => "{sign_of(move)}")
     expect words_in(gold) == [seen.count().with_commas(), "The noodles"]
-    expect words_in(teal) == ["1,000", "Your gut, from your guess"]
+    expect words_in(teal) == ["1,000", "Your gut"]
 
     tab.click("Next bowl")
   }
@@ -78,6 +78,7 @@ test "a wide graph spells out its moves, and has each figure where it belongs" {
   expect axis_labels(tab, 5) == ["0", "50", "100", "150", "200"]
   expect words_near(graph_point(tab, 6, 7, 192.0 / 200.0), 40.0, gold) == ["192"]
   expect words_near(graph_point(tab, 6, 7, 100.0 / 200.0), 40.0, teal) == ["100"]
+  expect words_in(teal) == ["100", "Your gut, from your guess"]
 
   // What the audience is told of is really painted there.
   label = Memory.labels().first_where(label => label.text == "192") else panic("it was just seen")

@@ -16,7 +16,7 @@ pub fn color_at(tab: BrowserTab, point: Point) -> TestColor {
 pub fn graph_point(tab: BrowserTab, column: Int, columns: Int, height: F64) -> Point {
   box = tab.bounding_box(css("canvas"))
   x = 56.0 + (F64(column) + 0.5) * (box.width - 76.0) / F64(columns)
-  at(x, box.height - 44.0 - height * (box.height - 128.0))
+  at(x, box.height - 44.0 - height * (box.height - 140.0))
 }
 
 pub fn graph_color(tab: BrowserTab, column: Int, columns: Int, height: F64) -> TestColor {

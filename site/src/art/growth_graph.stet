@@ -29,7 +29,10 @@ pub fn draw(pen: Pen, frame: Frame, bowl: Bowl, is_logarithmic: Bool, progress: 
   draw_trail(pen, gut, 2.5, ink.teal)
   if progress >= 1.0 { label_ends(pen, graph, bowl) }
   ink.key(pen, "The noodles", at(12.0, 10.0), ink.gold)
-  ink.key(pen, "Your gut, from your guess", at(12.0, 36.0), ink.teal)
+
+  // On a phone, the longer words would reach the figures at the lines' ends.
+  gut_key = if frame.width < 440.0 { "Your gut" } else { "Your gut, from your guess" }
+  ink.key(pen, gut_key, at(12.0, 36.0), ink.teal)
 }
 
 // A routine that ends with a toss is highest before its end.

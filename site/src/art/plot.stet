@@ -5,8 +5,10 @@ import ./ink { Frame, Pen, label_font, line, slab, write }
 
 const left_margin = 56.0
 const right_margin = 20.0
-const top_margin = 84.0
 const bottom_margin = 44.0
+
+// There's room for two figures, one above the other, between the plot and the Log scale switch.
+const top_margin = 96.0
 
 pub data Plot { frame: Frame, axis: Axis, columns: Int }
 
