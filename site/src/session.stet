@@ -2,6 +2,7 @@
 import storage
 import ./demo
 import ./rules/game { Game }
+import ./rules/menu { courses }
 import ./rules/routine { Strands }
 
 pub var current = Game(0)
@@ -30,10 +31,14 @@ pub fn guess(strands: Strands) { @current.guess(strands) }
 
 pub fn skip_count() { @current.finish_count() }
 
-pub fn go_on() {
-  @current.go_on()
+pub fn go_on() { @current.go_on() }
+
+// The score is final once the last bowl is served, whether or not the player stays for the bill.
+task keep_best_score {
+  run while @served.size == courses.size
+
   final_score = @score
-  if @phase == :finished { @saved_best.change(best => best = max(best, final_score)) }
+  @saved_best.change(best => best = max(best, final_score))
 }
 
 // A hidden tab gets no frames, so the cook waits for a player who looks away.
