@@ -12,7 +12,11 @@ pub port Memory {
   new_notes() -> List<F64>
 }
 
-pub shared type Spectator { seen: List<Label> = [], covered: List<Text> = [], heard: List<F64> = [] }
+pub shared type Spectator {
+  seen: List<Label> = [],
+  covered: List<Text> = [],
+  heard: List<F64> = [],
+}
 
 pub fn Spectator.new() -> Spectator { Spectator {} }
 
