@@ -17,6 +17,16 @@ spec fn is_fit_to_serve(routine: Routine) -> Bool {
   5 <= routine.count() <= 10_000_000 and routine.count() > routine.start()
 }
 
+spec fn comes_next(before: Phase, after: Phase) -> Bool {
+  match before {
+    :watching => after == :guessing
+    :guessing => after is :counting(_)
+    :counting(_) => after == :reviewing
+    :reviewing => after is :watching | :finished
+    :finished => false
+  }
+}
+
 // When a move begins, in milliseconds. The opening handful has the first two seconds.
 spec fn start_of_move(index: Int, pace: Int) -> Int { 2000 + index * pace }
 
@@ -76,6 +86,16 @@ pub type Game {
     }
   }
   claim if @phase == :finished { @served.size == 7 }
+  // No phase is skipped or gone back to, so nobody gets a second look or a second guess.
+  claim every method { @phase == old @phase or comes_next(old @phase, @phase) }
+  // The question waits for the player's own guess, however long that takes.
+  claim every method except [guess] {
+    if old @phase == :guessing { @phase == :guessing }
+  }
+  // After the tasting, each bowl's special comes from the player's troubles.
+  claim every method {
+    if @round != old @round and @round >= 3 { @special == next_special(@served, old @special) }
+  }
 
 pub fn Game.new(seed: Int) -> Game {
   claim result.round == 0 and result.phase == :watching and result.elapsed == 0
@@ -112,6 +132,8 @@ pub fn Game.routine_cue(self) -> Cue {
 
 // The running total, while a bundle is being counted.
 pub fn Game.counted(self) -> Int {
+  claim if @phase is :counting(_) { result == timing.counted_by(@elapsed, @routine.count()) }
+
   if @phase is :counting(_) { timing.counted_by(@elapsed, @routine.count()) } else { 0 }
 }
 
@@ -163,7 +185,6 @@ pub fn Game.finish_count(edit self) {
 
 pub fn Game.go_on(edit self) {
   claim @served == old @served
-  claim if @round != old @round and @round >= 3 { @special == next_special(@served, old @special) }
 
   // The special that the review announced is the one that's served.
   claim if @round != old @round { @special == old @coming_special() }

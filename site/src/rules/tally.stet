@@ -28,6 +28,7 @@ table largest_unit(limit: Int) -> Unit {
 pub fn beats(total: Strands) -> List<Beat> {
   // No strand is missed or counted twice.
   claim result.size > 0 and result[result.size - 1].counted == total
+  claim every beat in result { 1 <= beat.counted <= total }
   claim result[0].counted == result[0].unit.size
   claim every i in 1..result.size {
     result[i].counted == result[i - 1].counted + result[i].unit.size

@@ -38,6 +38,10 @@ pub fn Timeline.cue(self, elapsed: Int) -> Cue {
 
 // How many of `total` strands have been counted, this long into the count.
 pub fn counted_by(elapsed: Int, total: Strands) -> Int {
+  // The running total never passes the truth, and rests on it for the count's last second.
+  claim 0 <= result <= total
+  claim if elapsed >= of_count(total).length() - 1000 { result == total }
+
   match of_count(total).cue(elapsed) {
     :opening(_) => 0
     :step(index, _) => tally.beats(total)[index].counted
