@@ -7,7 +7,6 @@ import ./rules/scale { stops }
 import ./spectator { Memory, Spectator, words_under }
 
 with test_tabs
-with Audience, Memory = Spectator()
 
 // Phones, upright and sideways, a tablet and a desktop.
 const screens = [(320, 568), (375, 667), (667, 331), (844, 340), (730, 900), (1280, 800)]
@@ -138,7 +137,7 @@ fn unreadable_words(tab: BrowserTab) -> List<Text> {
   words
 }
 
-test "every word on a finished close-up or a graph can be read, whatever the screen" {
+test "each word on a finished close-up or a graph can be read" with Audience, Memory = Spectator() {
   set_time_limit(10m)
   tab = start_game()
   var unreadable = List<Text>()
