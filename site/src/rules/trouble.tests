@@ -1,4 +1,5 @@
 import ./routine { scripted }
+import ./samples { with_a_toss, with_cuts, with_thirds }
 
 // These lose 0, 75 and 50 points.
 fn three_bowls() -> List<Bowl> {
@@ -35,4 +36,21 @@ test "the higher average is the special, even if both round to the same trouble"
   expect bowls.map(bowl => Int(bowl.points())) == [51, 50]
   expect trouble(bowls, :fold) == 50 and trouble(bowls, :thirds) == 50
   expect next_special(bowls, none) == :thirds
+}
+
+fn tasting(first: Strands, second: Strands, third: Strands) -> List<Bowl> {
+  [with_cuts(first), with_thirds(second), with_a_toss(third)]
+}
+
+test "of two misses that both score nothing, the larger brings the special" {
+  bowls = tasting(20_000, 8_500_000, 200)
+  expect bowls.map(bowl => Int(bowl.points())) == [0, 0, 100]
+  expect next_special(bowls, none) == :thirds
+  expect next_special(bowls, :thirds) == :cut
+}
+
+test "a miss counts the same whether it's high or low, and more finely than its points" {
+  expect tasting(24, 2400, 200).map(bowl => Int(bowl.points())) == [12, 12, 100]
+  expect next_special(tasting(24, 2400, 200), none) == :thirds
+  expect next_special(tasting(24, 2200, 200), none) == :cut
 }
