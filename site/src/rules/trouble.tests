@@ -1,4 +1,4 @@
-import ./routine { scripted }
+import ./routine { Handful, scripted }
 import ./samples { with_a_toss, with_cuts, with_thirds }
 
 // These lose 0, 75 and 50 points.
@@ -53,4 +53,48 @@ test "a miss counts the same whether it's high or low, and more finely than its 
   expect tasting(24, 2400, 200).map(bowl => Int(bowl.points())) == [12, 12, 100]
   expect next_special(tasting(24, 2400, 200), none) == :thirds
   expect next_special(tasting(24, 2200, 200), none) == :cut
+}
+
+// A bowl of any shape. Moves that the cook can't make are left out.
+data Played { start: Handful, moves: [Move; 10], guess: Strands }
+
+fn Played.bowl(self) -> Bowl { Bowl { routine: scripted(@start, @moves), guess: @guess } }
+
+// A move's trouble as README.md defines it, with nothing rounded.
+fn model_trouble(bowls: [Bowl], move: Move) -> F64 {
+  var logarithms = List<F64>()
+  for bowl in bowls {
+    (guess, count) = (F64(bowl.guess), F64(bowl.routine.count()))
+    factor = if bowl.points() == 100 { 1.0 } else { max(guess / count, count / guess) }
+    for made in bowl.routine.moves {
+      if made == move { logarithms.push(factor.ln()) }
+    }
+  }
+
+  if logarithms.is_empty() { 1.0 } else { (logarithms.sum() / F64(logarithms.size)).exp() }
+}
+
+// A miss may be rounded down by one part in a million.
+const rounding = 1.000001
+
+test "the special goes with the largest misses, whatever their size" (
+  plays: [Played; 3],
+  last: Move?,
+) {
+  bowls = plays.map(played => played.bowl())
+  special = next_special(bowls, last)
+  most = special.map(move => model_trouble(bowls, move)) else 1.0
+  expect special is none or (special != last and most > 1.0)
+  for move in Move.all {
+    expect last == move or model_trouble(bowls, move) <= most * rounding
+  }
+}
+
+test "the moves are ranked by their misses, worst first" (plays: [Played; 7]) {
+  bowls = plays.map(played => played.bowl())
+  moves = ranked(bowls)
+  expect moves.size == 5 and Move.all.all(move => moves.has(move))
+  for i in 1..5 {
+    expect model_trouble(bowls, moves[i]) <= model_trouble(bowls, moves[i - 1]) * rounding
+  }
 }
