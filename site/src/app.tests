@@ -1,7 +1,8 @@
 import test_tabs { becomes_true, css, open_tab, wait }
 import ./pixels { graph_color, is_gold, is_teal }
 import ./player {
-  Seen, expected_points, guess, hundred, play_bowl, start_game, ten, thousand, watch,
+  Seen, expected_points, expected_trouble, guess, hundred, play_bowl, start_game, ten, thousand,
+  watch,
 }
 
 with test_tabs
@@ -177,12 +178,9 @@ test "the bill adds up the game, graphs it, and keeps the best score" {
   expect tab.is_visible("Your best game is {max(points.sum(), earlier_best)}.")
   expect tab.stored(:local, "best-score") == "{max(points.sum(), earlier_best)}"
   for move in ["Fold", "Cut", "Thirds", "Toss", "Join"] {
-    losses = bowls.flat_map(
-      seen => seen.moves
-        .filter(made => made == move)
-        .map(_ => 100 - expected_points(10, seen.count()))
-    )
-    expect tab.texts(css(".troubles li")).has("{move} {losses.sum().ceil_div(losses.size)}")
+    trouble = expected_trouble(bowls.map(seen => (seen, 10)), move)
+    expect tab.texts(css(".troubles li"))
+      .has("{move} {trouble.round().to_int_clamped().with_commas()}× off")
   }
 
   expect not tab.overflows_horizontally(css("html"))

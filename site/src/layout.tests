@@ -2,14 +2,10 @@
 import test_tabs { BrowserTab, becomes_true, css, wait }
 import ./art/geometry { Area, at }
 import ./audience { Audience }
-import ./player { guess, play_bowl, start_game, thousand, watch }
-import ./rules/scale { stops }
+import ./player { guess, play_bowl, position_of, screens, start_game, thousand, watch }
 import ./spectator { Memory, Spectator, words_under }
 
 with test_tabs
-
-// Phones, upright and sideways, a tablet and a desktop.
-const screens = [(320, 568), (375, 667), (667, 331), (844, 340), (730, 900), (1280, 800)]
 
 // What `find` finds on each screen. It leaves the window small, as that's quick to draw.
 fn on_each_screen(tab: BrowserTab, find: fn() -> List<Text>) -> List<Text> {
@@ -145,7 +141,7 @@ test "each word on a finished close-up or a graph can be read" with Audience, Me
     truth = watch(tab).count()
 
     // A close guess crowds the two figures together, and the highest makes the longest figure.
-    guess(tab, if round is 2 | 3 { 185 } else { stops.partition_point(stop => stop < truth) - 1 })
+    guess(tab, if round is 2 | 3 { 185 } else { position_of(truth) - 1 })
     expect becomes_true(15s, () => tab.texts(css(".figure")) == [truth.with_commas()])
     (width, height) = screens[0]
     tab.resize(width, height)

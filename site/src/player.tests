@@ -1,11 +1,15 @@
 // Helpers that play the page as a person would, knowing only what it shows.
 import test_tabs { BrowserTab, css, open_tab, wait }
+import ./rules/scale { stops }
 
 // The moves that were called out, and the strands in hand and on the tray before the first and
 // after each. `move_time` is the milliseconds that all the moves took, to within a frame.
 pub data Seen { moves: List<Text>, counts: List<Int>, trays: List<Int> = [0], move_time: Int = 0 }
 
 pub fn Seen.count(self) -> Int { @counts[@counts.size - 1] }
+
+// Phones, upright and sideways, a tablet and a desktop.
+pub const screens = [(320, 568), (375, 667), (667, 331), (844, 340), (730, 900), (1280, 800)]
 
 // A small window and a low frame rate keep a whole game quick to draw.
 pub fn start_game() -> BrowserTab {
@@ -59,6 +63,9 @@ pub const ten = 5
 pub const hundred = 35
 pub const thousand = 65
 
+// The position of the lowest guess that reaches `strands`.
+pub fn position_of(strands: Int) -> Int { stops.partition_point(stop => stop < strands) }
+
 pub fn guess(tab: BrowserTab, position: Int) {
   tab.type("Your guess", "{position}")
   tab.click("Count them")
@@ -81,4 +88,16 @@ pub fn guess_and_skip(tab: BrowserTab, position: Int) {
 pub fn expected_points(guessed: Int, truth: Int) -> Int {
   percent = if guessed < truth { guessed * 100 / truth } else { truth * 100 / guessed }
   if percent < 90 { percent } else { 100 }
+}
+
+// The geometric mean of the misses, from what was seen of each bowl and the guess at it.
+pub fn expected_trouble(bowls: [(Seen, Int)], move: Str) -> F64 {
+  var doublings = List<F64>()
+  for (seen, guessed) in bowls {
+    is_spot_on = expected_points(guessed, seen.count()) == 100
+    miss = if is_spot_on { 0.0 } else { (F64(guessed) / F64(seen.count())).log2().abs() }
+    doublings.grow_by(seen.moves.count(made => made == move), miss)
+  }
+
+  (doublings.sum() / F64(max(doublings.size, 1))).exp2()
 }

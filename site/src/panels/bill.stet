@@ -32,15 +32,21 @@ pub view Bill(bowls: [Bowl], score: Int) {
 }
 
 view Troubles(bowls: [Bowl]) {
+  live moves = ranked(bowls)
+
+  // Each doubling adds the same length to a bar. A full one is the worst trouble, or 8× if none
+  // reaches that, so that a near miss doesn't look like a wild one.
+  live full_bar = max(trouble.trouble(bowls, @moves[0]).doublings(), 3.0)
+
   <div class="troubles">
-    <h3>"Points lost per bowl, by the moves in it"</h3>
+    <h3>"Average miss on bowls with each move"</h3>
     <ol>
-      for move in ranked(bowls) {
-        lost = trouble.trouble(bowls, move)
+      for move in @moves {
+        average = trouble.trouble(bowls, move)
         <li>
           <span>"{move.label} "</span>
-          <span class="bar" style.width="{lost}%"></span>
-          <b>"{lost}"</b>
+          <span class="bar" style.width="{100.0 * average.doublings() / @full_bar}%"></span>
+          <b>{wording.how_far_off(average)}</b>
         </li>
       }
     </ol>

@@ -1,7 +1,7 @@
 import ./routine { Handful, scripted }
 import ./samples { with_a_toss, with_cuts, with_thirds }
 
-// These lose 0, 75 and 50 points.
+// These miss by 1, 4 and 2.
 fn three_bowls() -> List<Bowl> {
   [
     Bowl { routine: scripted(2, [:fold, :fold, :cut]), guess: 16 },
@@ -10,9 +10,14 @@ fn three_bowls() -> List<Bowl> {
   ]
 }
 
-test "a move's trouble is the average loss over the times that it was made" {
-  // Folds are (0 + 0 + 75 + 50) / 4, and thirds are (75 + 75 + 50) / 3.
-  expect Move.all.map(move => trouble(three_bowls(), move)) == [32, 0, 67, 50, 0]
+// The troubles of fold, cut, thirds, toss and join.
+fn troubles(bowls: [Bowl], places: u8) -> List<Text> {
+  Move.all.map(move => trouble(bowls, move).doublings().exp2().to_fixed(places))
+}
+
+test "a move's trouble is the geometric mean of the misses, over the times that it was made" {
+  // Folds are the fourth root of 1 × 1 × 4 × 2, and thirds the cube root of 4 × 4 × 2.
+  expect troubles(three_bowls(), 3) == ["1.682", "1.000", "3.175", "2.000", "1.000"]
   expect ranked(three_bowls()) == [:thirds, :toss, :fold, :cut, :join]
 }
 
@@ -27,15 +32,15 @@ test "there's no special until a point has been lost" {
   expect next_special(three_bowls()[..1], none) is none
 }
 
-test "the higher average is the special, even if both round to the same trouble" {
-  // These lose 49 and 50 points, so folds average 49.1 and thirds 50.
+test "the higher average is the special, even if the bill gives both as 2.0× off" {
+  // These miss by 1.953 and 2.
   bowls = [
     Bowl { routine: scripted(5, List.filled(8, Move.fold)), guess: 2500 },
     Bowl { routine: scripted(4, [:fold, :thirds]), guess: 12 },
   ]
   expect bowls.map(bowl => Int(bowl.points())) == [51, 50]
-  expect trouble(bowls, :fold) == 50 and trouble(bowls, :thirds) == 50
-  expect next_special(bowls, none) == :thirds
+  expect troubles(bowls, 1) == ["2.0", "1.0", "2.0", "1.0", "1.0"]
+  expect next_special(bowls, none) == :thirds and ranked(bowls)[..2] == [:thirds, :fold]
 }
 
 fn tasting(first: Strands, second: Strands, third: Strands) -> List<Bowl> {
@@ -45,6 +50,7 @@ fn tasting(first: Strands, second: Strands, third: Strands) -> List<Bowl> {
 test "of two misses that both score nothing, the larger brings the special" {
   bowls = tasting(20_000, 8_500_000, 200)
   expect bowls.map(bowl => Int(bowl.points())) == [0, 0, 100]
+  expect troubles(bowls, 1) == ["41.9", "104.2", "29513.9", "1.0", "1.0"]
   expect next_special(bowls, none) == :thirds
   expect next_special(bowls, :thirds) == :cut
 }
@@ -53,6 +59,19 @@ test "a miss counts the same whether it's high or low, and more finely than its 
   expect tasting(24, 2400, 200).map(bowl => Int(bowl.points())) == [12, 12, 100]
   expect next_special(tasting(24, 2400, 200), none) == :thirds
   expect next_special(tasting(24, 2200, 200), none) == :cut
+}
+
+test "a bowl that scores 100 has a miss of 1, and a tie goes to the earlier move" {
+  bowls = tasting(24, 320, 50)
+  expect troubles(bowls, 2) == ["3.36", "8.00", "1.00", "4.00", "4.00"]
+  expect ranked(bowls) == [:cut, :toss, :join, :fold, :thirds]
+  expect next_special(bowls, none) == :cut and next_special(bowls, :cut) == :toss
+}
+
+test "near guesses that all score 100 bring no special" {
+  bowls = tasting(180, 270, 220)
+  expect Move.all.all(move => trouble(bowls, move).doublings() == 0.0)
+  expect next_special(bowls, none) is none
 }
 
 // A bowl of any shape. Moves that the cook can't make are left out.
@@ -96,5 +115,13 @@ test "the moves are ranked by their misses, worst first" (plays: [Played; 7]) {
   expect moves.size == 5 and Move.all.all(move => moves.has(move))
   for i in 1..5 {
     expect model_trouble(bowls, moves[i]) <= model_trouble(bowls, moves[i - 1]) * rounding
+  }
+}
+
+test "each trouble is within the rounding of its exact value" (plays: [Played; 7]) {
+  bowls = plays.map(played => played.bowl())
+  for move in Move.all {
+    (found, exact) = (trouble(bowls, move).doublings().exp2(), model_trouble(bowls, move))
+    expect exact / rounding <= found <= exact * rounding
   }
 }

@@ -1,12 +1,16 @@
 // Results, put into words.
 import ./routine { Strands }
 import ./scoring { full_points, points }
-import ./trouble { Bowl }
+import ./trouble { Bowl, Trouble }
 
 pub fn miss(guess: Strands, truth: Strands) -> Text {
   if points(guess, truth) == full_points { return "spot on" }
   ratio = F64(max(guess, truth)) / F64(min(guess, truth))
   "{factor(ratio)}× too {if guess < truth { "low" } else { "high" }}"
+}
+
+pub fn how_far_off(trouble: Trouble) -> Text {
+  if trouble.total == 0 { "spot on" } else { "{factor(trouble.doublings().exp2())}× off" }
 }
 
 fn factor(ratio: F64) -> Text {

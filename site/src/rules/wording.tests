@@ -1,7 +1,20 @@
+import ./samples { with_a_toss, with_cuts, with_thirds }
+import ./trouble { ranked, trouble }
+
 expect miss(50, 100) == "2.0× too low" and miss(200, 100) == "2.0× too high"
 expect miss(95, 100) == "spot on" and miss(85, 100) == "1.2× too low"
 expect miss(100, 997) == "10× too low" and miss(5, 6000) == "1,200× too low"
 expect rank(0) == "Dishwasher" and rank(700) == "Master of the dragon's beard"
+
+fn bill_figures(bowls: [Bowl]) -> List<Text> {
+  ranked(bowls).map(move => how_far_off(trouble(bowls, move)))
+}
+
+expect bill_figures([with_cuts(24), with_thirds(320), with_a_toss(50)])
+  == ["8.0× off", "4.0× off", "4.0× off", "3.4× off", "spot on"]
+
+expect bill_figures([with_cuts(20_000), with_thirds(8_500_000), with_a_toss(200)])
+  == ["29,514× off", "104× off", "42× off", "spot on", "spot on"]
 
 fn guesses_at_36(guesses: [Strands]) -> List<Bowl> {
   guesses.map(guess => Bowl { routine: routine.scripted(4, [:thirds, :thirds]), guess })

@@ -1,0 +1,40 @@
+// What the reviews and the bill tell a player about how they played.
+import test_tabs { BrowserTab, css }
+import ./player { Seen, expected_trouble, guess_and_skip, position_of, screens, start_game, watch }
+import ./rules/scale { stops }
+
+with test_tabs
+
+// Plays a bowl as far as its review, and guesses about `factor` times its count.
+fn aim(tab: BrowserTab, factor: F64) -> (Seen, Int) {
+  seen = watch(tab)
+  position = position_of((F64(seen.count()) * factor).to_int_clamped())
+  guess_and_skip(tab, position)
+  (seen, stops[position])
+}
+
+test "the bill lists the moves by their trouble, and a larger one has a longer bar" {
+  set_time_limit(5m)
+  tab = start_game()
+  var bowls = List<(Seen, Int)>()
+  for factor in [50_000.0, 1.0, 0.25, 1.0, 1.0, 1.0, 1.0] {
+    bowls.push(aim(tab, factor))
+    tab.click(if bowls.size < 7 { "Next bowl" } else { "See the bill" })
+  }
+
+  moves =
+    ["Fold", "Cut", "Thirds", "Toss", "Join"].sorted_by(move => -expected_trouble(bowls, move))
+  troubles = moves.map(move => expected_trouble(bowls, move))
+  expect tab.texts(css(".troubles h3")) == ["Average miss on bowls with each move"]
+  expect tab.texts(css(".troubles li"))
+    == List.filled_by(4, i => "{moves[i]} {troubles[i].to_fixed(1)}× off") + ["Thirds spot on"]
+
+  for (width, height) in screens {
+    tab.resize(width, height)
+    bars = tab.bounding_boxes(css(".bar")).map(bar => bar.width)
+    expect bars[0] > 50.0
+    for i, bar in bars {
+      expect bar.is_near(bars[0] * troubles[i].ln() / troubles[0].ln(), 0.1)
+    }
+  }
+}
