@@ -23,3 +23,13 @@ fn guesses_at_36(guesses: [Strands]) -> List<Bowl> {
 expect leaning(guesses_at_36([18, 72])).contains("neither high nor low")
 expect leaning(guesses_at_36([9, 36])).contains("2.0× behind")
 expect leaning(guesses_at_36([72, 288])).contains("4.0× ahead of")
+
+test "one wild guess doesn't outweigh six that were too low" {
+  bowls = [with_cuts(10_000_000)] + List.filled(6, with_a_toss(50))
+  expect leaning(bowls) == "On a typical bowl, your gut ran 4.0× behind the noodles."
+}
+
+test "three low guesses and three high ones lean neither way, however high those are" {
+  bowls = [50, 20_000, 50, 20_000, 200, 50, 20_000].map(guess => with_a_toss(guess))
+  expect leaning(bowls) == "On a typical bowl, your gut leaned neither high nor low."
+}
