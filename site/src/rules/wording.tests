@@ -33,3 +33,21 @@ test "three low guesses and three high ones lean neither way, however high those
   bowls = [50, 20_000, 50, 20_000, 200, 50, 20_000].map(guess => with_a_toss(guess))
   expect leaning(bowls) == "On a typical bowl, your gut leaned neither high nor low."
 }
+
+test "the bill reports a lean just when most bowls had it, by the factor that most reached" (
+  guesses: [Strands; 7],
+) {
+  bowls = List.filled_by(
+    7,
+    i => [with_cuts(guesses[i]), with_thirds(guesses[i]), with_a_toss(guesses[i])][i % 3],
+  )
+  lows = bowls.map(bowl => F64(bowl.routine.count()) / F64(bowl.guess))
+  highs = bowls.map(bowl => F64(bowl.guess) / F64(bowl.routine.count()))
+  var expected = "leaned neither high nor low."
+  for (ratios, side) in [(lows, "behind"), (highs, "ahead of")] {
+    reached = ratios.filter(ratio => ratio >= 1.15 and ratios.count(other => other >= ratio) >= 4)
+    if reached.max() is some(ratio) { expected = "ran {factor(ratio)}× {side} the noodles." }
+  }
+
+  expect leaning(bowls).cut_text("your gut ").1 == expected
+}
