@@ -5,12 +5,15 @@ import ./trouble { Bowl, Trouble }
 
 pub fn miss(guess: Strands, truth: Strands) -> Text {
   if points(guess, truth) == full_points { return "spot on" }
-  ratio = F64(max(guess, truth)) / F64(min(guess, truth))
-  "{factor(ratio)}× too {if guess < truth { "low" } else { "high" }}"
+  "{factor(times_apart(guess, truth))}× too {if guess < truth { "low" } else { "high" }}"
 }
 
 pub fn how_far_off(trouble: Trouble) -> Text {
   if trouble.total == 0 { "spot on" } else { "{factor(trouble.doublings().exp2())}× off" }
+}
+
+fn times_apart(guess: Strands, truth: Strands) -> F64 {
+  F64(max(guess, truth)) / F64(min(guess, truth))
 }
 
 fn factor(ratio: F64) -> Text {
@@ -25,12 +28,16 @@ pub table rank(score: Int) -> Str {
   else      => "Master of the dragon's beard"
 }
 
-// Which way the guesses leaned. The mean is geometric, so a double and a half cancel out.
+// Which way the guesses leaned. It goes by the middle bowl, which no wild guess can drag away.
 pub fn leaning(bowls: [Bowl]) -> Text {
-  require bowls.size > 0
+  require bowls.size % 2 == 1
 
-  doublings = bowls.sum(bowl => (F64(bowl.guess) / F64(bowl.routine.count())).log2())
-  ratio = (doublings.abs() / F64(bowls.size)).exp2()
-  if ratio < 1.15 { return "On average, your gut leaned neither high nor low." }
-  "On average, your gut ran {factor(ratio)}× {if doublings < 0.0 { "behind" } else { "ahead of" }} the noodles."
+  typical = bowls.sorted_by(bowl => F64(bowl.guess) / F64(bowl.routine.count()))[bowls.size / 2]
+  ratio = times_apart(typical.guess, typical.routine.count())
+  if ratio < 1.15 {
+    return "On a typical bowl, your gut leaned neither high nor low."
+  }
+
+  side = if typical.guess < typical.routine.count() { "behind" } else { "ahead of" }
+  "On a typical bowl, your gut ran {factor(ratio)}× {side} the noodles."
 }

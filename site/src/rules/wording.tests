@@ -20,9 +20,15 @@ fn guesses_at_36(guesses: [Strands]) -> List<Bowl> {
   guesses.map(guess => Bowl { routine: routine.scripted(4, [:thirds, :thirds]), guess })
 }
 
-expect leaning(guesses_at_36([18, 72])).contains("neither high nor low")
-expect leaning(guesses_at_36([9, 36])).contains("2.0× behind")
-expect leaning(guesses_at_36([72, 288])).contains("4.0× ahead of")
+expect leaning(guesses_at_36([18, 72, 36])).contains("neither high nor low")
+expect leaning(guesses_at_36([9, 36, 18])).contains("2.0× behind")
+expect leaning(guesses_at_36([144, 72, 288])).contains("4.0× ahead of")
+
+expect leaning([with_a_toss(229)]).contains("neither")
+  and leaning([with_a_toss(230)]).contains("ahead")
+
+expect leaning([with_a_toss(174)]).contains("neither")
+  and leaning([with_a_toss(173)]).contains("behind")
 
 test "one wild guess doesn't outweigh six that were too low" {
   bowls = [with_cuts(10_000_000)] + List.filled(6, with_a_toss(50))
