@@ -3,7 +3,7 @@ import test_tabs { BrowserTab, becomes_true, css, wait }
 import ./art/geometry { at }
 import ./art/ink { dough, faint, gold, teal }
 import ./audience { Audience }
-import ./pixels { color_at, graph_point, is_gold, is_teal }
+import ./pixels { color_at, graph_point, is_bright, is_gold, is_teal }
 import ./player {
   Seen, guess, guess_and_skip, hundred, play_bowl, start_game, thousand, watch, watch_closely,
 }
@@ -100,6 +100,61 @@ test "on a small phone, the key doesn't cover a guess at the top of the graph" {
   label = Memory.labels().first_where(label => label.text == "10,000,000") else panic("no guess")
   tops_of_digits = List.filled_by(30, x => color_at(tab, label.place.minus(at(F64(x), 4.0))))
   expect tops_of_digits.any(is_teal)
+}
+
+// The moves whose stretch of a line has a dark spot. `heights` go from 0 to 1.
+fn breaks(tab: BrowserTab, heights: [F64]) -> List<Int> {
+  dots = List.filled_by(heights.size, i => graph_point(tab, i, heights.size, heights[i]))
+  List.filled_by(dots.size - 1, i => i + 1).filter(move => {
+    [0.25, 0.5, 0.75, 1.0].any(
+      part => not is_bright(color_at(tab, dots[move - 1].toward(dots[move], part)))
+    )
+  })
+}
+
+fn is_painted(tab: BrowserTab, text: Str) -> Bool {
+  label = Memory.labels().first_where(label => label.text == text) else return false
+  List
+    .filled_by(20, x => label.area.corner.plus(at(F64(x), 3.0)))
+    .any(point => is_bright(color_at(tab, point)))
+}
+
+test "on a phone, a low guess's figure doesn't break the noodles' line" {
+  set_time_limit(8m)
+  tab = start_game()
+  var broken = List<Text>()
+
+  // These guesses lead to the two bowls below. Each has the tops of its plain and its log axis.
+  for round, position in [5, 155, 20, 5, 5, 5, 120] {
+    if round > 0 { tab.click("Next bowl") }
+    seen = play_bowl(tab, position)
+    (count, guessed, tops) = match round {
+      2 => (1152, 32, [1500.0, 1e4])
+      6 => (3_849_120, 70_000, [4e6, 1e7])
+      else => continue
+    }
+
+    expect seen.count() == count
+    start = F64(seen.counts[0])
+    power = (F64(guessed) / start).ln() / (F64(count) / start).ln()
+    truth = seen.counts.map(held => F64(held))
+    gut = truth.map(held => (start * (held / start).pow(power)).round())
+    for scale, top in tops {
+      for width in [320, 390] {
+        tab.resize(width, 700)
+        wait(1s)
+        expect is_painted(tab, count.with_commas()) and is_painted(tab, guessed.with_commas())
+        for counts in [truth, gut] {
+          heights = counts.map(held => if scale == 0 { held / top } else { held.ln() / top.ln() })
+          broken.append(breaks(tab, heights).map(move => "move {move} of {count} at {width}"))
+        }
+      }
+
+      tab.click("Log scale")
+    }
+  }
+
+  expect broken == []
 }
 
 test "the close-up labels its sheaves with sizes that add up to the count" {

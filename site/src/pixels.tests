@@ -8,6 +8,9 @@ pub fn is_gold(color: TestColor) -> Bool { color.r > 200 and color.g > 150 and c
 
 pub fn is_teal(color: TestColor) -> Bool { color.r < 150 and color.g > 170 and color.b > 170 }
 
+// Gold, teal, or the blend where they meet.
+pub fn is_bright(color: TestColor) -> Bool { color.g > 150 }
+
 pub fn color_at(tab: BrowserTab, point: Point) -> TestColor {
   tab.color_at(css("canvas"), point.x, point.y)
 }
