@@ -1,9 +1,11 @@
 // That what the page shows can be seen, on screens of every size.
 import test_tabs { BrowserTab, becomes_true, css, wait }
 import ./art/geometry { Area, at }
-import ./audience { Audience }
+import ./art/ink { gold, teal }
+import ./audience { Audience, Stroke }
 import ./player { guess, play_bowl, position_of, screens, start_game, thousand, watch }
-import ./spectator { Memory, Spectator, words_under }
+import ./rules/scale { stops }
+import ./spectator { Memory, Spectator, touches, words_in, words_under }
 
 with test_tabs
 
@@ -108,9 +110,19 @@ test "every picture begins wholly in sight, and so does the slider, whatever the
   expect is_in_sight(tab, css("canvas"), 331) and is_in_sight(tab, css("h2"), 331)
 }
 
-// The words in the next picture that are under a label or the switch, or run off the canvas.
+fn switch_area(tab: BrowserTab) -> Area? {
+  if tab.count(css("#stage label")) == 0 { return none }
+  (canvas, switch) = (tab.bounding_box(css("canvas")), tab.bounding_box(css("#stage label")))
+  corner = at(switch.x - canvas.x, switch.y - canvas.y)
+  Area { corner, width: switch.width, height: switch.height }
+}
+
+// The words in the next picture that are under anything, or run off the canvas.
 fn unreadable_words(tab: BrowserTab) -> List<Text> {
+  Memory.set_following(true)
   wait(250ms)
+  Memory.set_following(false)
+  if Memory.strokes().is_empty() { panic("every picture has lines or dots") }
   canvas = tab.bounding_box(css("canvas"))
   var words = Memory.covered_words()
   for label in Memory.labels() {
@@ -120,17 +132,27 @@ fn unreadable_words(tab: BrowserTab) -> List<Text> {
     if not is_inside { words.push(label.text) }
   }
 
-  if tab.count(css("#stage label")) > 0 {
-    switch = tab.bounding_box(css("#stage label"))
-    corner = at(switch.x - canvas.x, switch.y - canvas.y)
-    words.append(words_under(Memory.labels(), Area {
-      corner,
-      width: switch.width,
-      height: switch.height,
-    }))
-  }
+  if switch_area(tab) is some(switch) { words.append(words_under(Memory.labels(), switch)) }
 
   words
+}
+
+// Whatever is hidden on a bowl's graph: a word, or a line or dot of any color.
+fn hidden_on_graph(tab: BrowserTab) -> List<Text> {
+  words = unreadable_words(tab)
+  switch = switch_area(tab) else panic("a bowl's graph has a switch")
+  strokes = Memory.covered_strokes() + Memory.strokes().filter(stroke => touches(stroke, switch))
+  words + strokes.map(describe)
+}
+
+// The bill's figures have no backings, and may cross its hairline grid.
+fn hidden_on_bill(tab: BrowserTab) -> List<Text> {
+  words = unreadable_words(tab)
+  words + Memory.covered_strokes().filter(stroke => stroke.width > 1.0).map(describe)
+}
+
+fn describe(stroke: Stroke) -> Text {
+  "a {if stroke.points.size > 1 { "line" } else { "dot" }} in {stroke.color}"
 }
 
 test "each word on a finished close-up or a graph can be read" with Audience, Memory = Spectator() {
@@ -149,12 +171,38 @@ test "each word on a finished close-up or a graph can be read" with Audience, Me
     unreadable.append(unreadable_words(tab))
     wait(2500ms)
     for _ in 0..2 {
-      unreadable.append(on_each_screen(tab, () => unreadable_words(tab)))
+      unreadable.append(on_each_screen(tab, () => hidden_on_graph(tab)))
       tab.click("Log scale")
     }
 
     tab.click(if round < 7 { "Next bowl" } else { "See the bill" })
   }
 
-  expect unreadable + on_each_screen(tab, () => unreadable_words(tab)) == []
+  expect unreadable + on_each_screen(tab, () => hidden_on_bill(tab)) == []
+}
+
+test "a bowl's graph has both its figures, and hides nothing, however far out the guess is"
+    with Audience, Memory = Spectator() {
+  set_time_limit(10m)
+  tab = start_game()
+  var hidden = List<Text>()
+
+  // These run from 115× too low to 5,000× too high, on routines of 6 to 30 moves.
+  for round, position in [155, 65, 20, 5, 125, 155, 120] {
+    if round > 0 { tab.click("Next bowl") }
+    seen = play_bowl(tab, position)
+    wait(1s)
+    for _ in 0..2 {
+      hidden.append(on_each_screen(tab, () => {
+        faults = hidden_on_graph(tab)
+        expect words_in(gold).has(seen.count().with_commas())
+        expect words_in(teal).has(stops[position].with_commas())
+        faults
+      }))
+
+      tab.click("Log scale")
+    }
+  }
+
+  expect hidden == []
 }

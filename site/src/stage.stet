@@ -1,6 +1,5 @@
 // The canvas, and which picture it shows in each phase of the game.
 import browser
-import ./audience { Audience }
 import ./demo
 import ./session
 import ./art/close_up
@@ -44,7 +43,7 @@ fn animate(canvas: HTMLCanvasElement) {
     frame = Frame { width: F64(canvas.client_width), height: F64(canvas.client_height) }
     if frame.width == 0.0 or frame.height == 0.0 { continue }
     prepare(pen, frame)
-    Audience.begin_picture()
+    ink.begin_picture()
     draw(pen, frame, time)
   }
 }

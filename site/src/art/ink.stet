@@ -1,7 +1,7 @@
 // The colors and the simple marks that every picture is made of.
 import browser
 import math { tau }
-import ../audience { Audience, Label }
+import ../audience { Audience, Label, Stroke }
 import ./geometry { Area, Point, at }
 
 pub type Pen = CanvasRenderingContext2D
@@ -18,6 +18,11 @@ pub const teal = "#6fd8d0"
 
 const veil = "rgb(20 18 31 / 0.85)"
 
+// Whether the audience has asked for this picture's lines and dots.
+var is_followed = false
+
+pub fn begin_picture() { @is_followed = Audience.begin_picture() }
+
 pub fn heading_font(size: F64) -> Text {
   "700 {size}px 'Iowan Old Style', 'Palatino Linotype', Palatino, serif"
 }
@@ -33,6 +38,7 @@ pub fn oval(pen: Pen, center: Point, across: F64, down: F64, color: Str) {
 
 pub fn disc(pen: Pen, center: Point, radius: F64, color: Str) {
   oval(pen, center, radius, radius, color)
+  if @is_followed { Audience.follow(Stroke { points: [center], width: 2.0 * radius, color }) }
 }
 
 pub fn slab(pen: Pen, corner: Point, width: F64, height: F64, color: Str, rounding: F64 = 0.0) {
@@ -56,6 +62,7 @@ pub fn line(pen: Pen, points: [Point], width: F64, color: Str) {
   pen.line_width = width
   outline(pen, points)
   pen.stroke()
+  if @is_followed { Audience.follow(Stroke { points, width, color }) }
 }
 
 pub fn shape(pen: Pen, points: [Point], color: Str) {
