@@ -76,14 +76,15 @@ test "a wide graph spells out its moves, and has each figure where it belongs" {
   wait(1s)
   expect column_labels(tab, 7) == ["Start"] + seen.moves.map(move => "{move} {sign_of(move)}")
   expect axis_labels(tab, 5) == ["0", "50", "100", "150", "200"]
-  expect words_near(graph_point(tab, 6, 7, 192.0 / 200.0), 40.0, gold) == ["192"]
-  expect words_near(graph_point(tab, 6, 7, 100.0 / 200.0), 40.0, teal) == ["100"]
+  top = graph_point(tab, 6, 7, 1.0)
+  expect words_near(top.minus(at(0.0, 42.0)), 10.0, gold) == ["192"]
+  expect words_near(top.minus(at(0.0, 19.0)), 10.0, teal) == ["100"]
   expect words_in(teal) == ["100", "Your gut, from your guess"]
 
   // What the audience is told of is really painted there.
   label = Memory.labels().first_where(label => label.text == "192") else panic("it was just seen")
   expect List
-    .filled_by(20, x => color_at(tab, label.place.plus(at(F64(x - 10), -3.0))))
+    .filled_by(20, x => color_at(tab, label.place.plus(at(F64(x - 20), -3.0))))
     .any(is_gold)
 
   tab.click("Log scale")
@@ -98,7 +99,7 @@ test "on a small phone, the key doesn't cover a guess at the top of the graph" {
   tab.resize(320, 568)
   wait(1s)
   label = Memory.labels().first_where(label => label.text == "10,000,000") else panic("no guess")
-  tops_of_digits = List.filled_by(30, x => color_at(tab, label.place.minus(at(F64(x), 4.0))))
+  tops_of_digits = List.filled_by(30, x => color_at(tab, label.area.corner.plus(at(F64(x), 3.0))))
   expect tops_of_digits.any(is_teal)
 }
 

@@ -30,7 +30,7 @@ pub fn draw(pen: Pen, frame: Frame, bowl: Bowl, is_logarithmic: Bool, progress: 
   if progress >= 1.0 { label_ends(pen, graph, bowl) }
   ink.key(pen, "The noodles", at(12.0, 10.0), ink.gold)
 
-  // On a phone, the longer words would reach the figures at the lines' ends.
+  // On a phone, the longer words would reach the figures.
   gut_key = if frame.width < 440.0 { "Your gut" } else { "Your gut, from your guess" }
   ink.key(pen, gut_key, at(12.0, 36.0), ink.teal)
 }
@@ -55,15 +55,8 @@ fn draw_trail(pen: Pen, points: [Point], width: F64, color: Str) {
   for point in points { disc(pen, point, width / 2.0 + 2.5, color) }
 }
 
-// Each label is just above its line's end, unless they have to part to stay clear of each other.
+// The figures go above the plot, where no line can reach, and the larger is on top.
 fn label_ends(pen: Pen, graph: Plot, bowl: Bowl) {
   ends = [(bowl.routine.count(), ink.gold), (bowl.guess, ink.teal)].sorted_by(end => end.0)
-  var lowest_free = graph.frame.height
-  for (count, color) in ends {
-    end = graph.point(graph.columns - 1, count)
-    y = min(end.y - 19.0, lowest_free)
-    label = count.with_commas()
-    ink.tag(pen, label, at(end.x - 8.0 - 5.0 * F64(label.size), y), 16.0, color)
-    lowest_free = y - 25.0
-  }
+  for row, (count, color) in ends { graph.label_above(pen, row, count.with_commas(), color) }
 }

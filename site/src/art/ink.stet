@@ -38,7 +38,9 @@ pub fn oval(pen: Pen, center: Point, across: F64, down: F64, color: Str) {
 
 pub fn disc(pen: Pen, center: Point, radius: F64, color: Str) {
   oval(pen, center, radius, radius, color)
-  if @is_followed { Audience.follow(Stroke { points: [center], width: 2.0 * radius, color }) }
+  if @is_followed {
+    Audience.follow(Stroke { points: [center], width: 2.0 * radius, color })
+  }
 }
 
 pub fn slab(pen: Pen, corner: Point, width: F64, height: F64, color: Str, rounding: F64 = 0.0) {

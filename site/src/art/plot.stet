@@ -33,6 +33,12 @@ pub fn Plot.draw_grid(self, pen: Pen) {
   }
 }
 
+// Writes a figure above the last column, in row 0 or in row 1 above that.
+pub fn Plot.label_above(self, pen: Pen, row: Int, text: Str, color: Str) {
+  place = at(@x_of(@columns - 1) + 5.0, top_margin - 19.0 - 23.0 * F64(row))
+  write(pen, text, place, label_font(16.0), color, align: :right)
+}
+
 // Narrow columns have their labels in two rows.
 pub fn Plot.label_column(self, pen: Pen, column: Int, text: Str) {
   drop = if @column_width() < 22.0 { 13.0 * F64(column % 2) - 5.0 } else { 0.0 }
