@@ -7,14 +7,15 @@ pub data Label { text: Text, place: Point, area: Area, color: Text }
 // A line through `points`, or a dot if there's just one.
 pub data Stroke { points: List<Point>, width: F64, color: Text }
 
-pub port Audience {
-  // Returns whether to tell of this picture's strokes too, which can run to thousands.
-  begin_picture() -> Bool
-  see(label: Label)
-  follow(stroke: Stroke)
+// A backing hides whatever was there.
+pub type Mark = words(Label) | backing(Area) | stroke(Stroke)
 
-  // The backing of a label has been painted over whatever was there.
-  cover(area: Area)
+pub port Audience {
+  // Whether to tell of the next picture's strokes too, which can run to thousands.
+  wants_strokes() -> Bool
+
+  // The finished picture, in the order that it was drawn.
+  see(marks: List<Mark>)
   hear(frequency: F64)
 }
 
@@ -22,13 +23,9 @@ pub port Audience {
 pub data NoAudience {}
 
 pub NoAudience is Audience {
-  fn begin_picture(self) -> Bool { false }
+  fn wants_strokes(self) -> Bool { false }
 
-  fn see(self, _label: Label) {}
-
-  fn follow(self, _stroke: Stroke) {}
-
-  fn cover(self, _area: Area) {}
+  fn see(self, _marks: List<Mark>) {}
 
   fn hear(self, _frequency: F64) {}
 }

@@ -1,6 +1,6 @@
 // An audience that remembers the latest picture, and the notes that it has heard.
 import ./art/geometry { Area, Point, at }
-import ./audience { Audience, Label, Stroke }
+import ./audience { Audience, Label, Mark, Stroke }
 
 pub port Memory {
   labels() -> List<Label>
@@ -31,22 +31,24 @@ pub shared type Spectator {
 pub fn Spectator.new() -> Spectator { Spectator {} }
 
 pub Spectator is Audience {
-  fn begin_picture(edit self) -> Bool {
+  fn wants_strokes(self) -> Bool { @is_following }
+
+  fn see(edit self, marks: List<Mark>) {
     (@seen, @followed, @covered, @broken) = ([], [], [], [])
-    @is_following
+    for mark in marks {
+      match mark {
+        :words(label) => {
+          @paint_over(label.area)
+          @seen.push(label)
+        }
+        :backing(area) => @paint_over(area)
+        :stroke(stroke) => {
+          @covered.append(@seen.filter(label => touches(stroke, label.area)).map(label => label.text))
+          @followed.push(stroke)
+        }
+      }
+    }
   }
-
-  fn see(edit self, label: Label) {
-    @paint_over(label.area)
-    @seen.push(label)
-  }
-
-  fn follow(edit self, stroke: Stroke) {
-    @covered.append(@seen.filter(label => touches(stroke, label.area)).map(label => label.text))
-    @followed.push(stroke)
-  }
-
-  fn cover(edit self, area: Area) { @paint_over(area) }
 
   fn hear(edit self, frequency: F64) { @heard.push(frequency) }
 }

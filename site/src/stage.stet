@@ -43,8 +43,7 @@ fn animate(canvas: HTMLCanvasElement) {
     frame = Frame { width: F64(canvas.client_width), height: F64(canvas.client_height) }
     if frame.width == 0.0 or frame.height == 0.0 { continue }
     prepare(pen, frame)
-    ink.begin_picture()
-    draw(pen, frame, time)
+    ink.picture(() => draw(pen, frame, time))
   }
 }
 

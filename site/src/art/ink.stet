@@ -1,7 +1,7 @@
 // The colors and the simple marks that every picture is made of.
 import browser
 import math { tau }
-import ../audience { Audience, Label, Stroke }
+import ../audience { Audience, Label, Mark, Stroke }
 import ./geometry { Area, Point, at }
 
 pub type Pen = CanvasRenderingContext2D
@@ -20,8 +20,14 @@ const veil = "rgb(20 18 31 / 0.85)"
 
 // Whether the audience has asked for this picture's lines and dots.
 var is_followed = false
+var marks = List<Mark>()
 
-pub fn begin_picture() { @is_followed = Audience.begin_picture() }
+// Runs `draw`, and then tells the audience what it drew.
+pub fn picture(draw: fn()) {
+  (@is_followed, @marks) = (Audience.wants_strokes(), [])
+  draw()
+  Audience.see(@marks)
+}
 
 pub fn heading_font(size: F64) -> Text {
   "700 {size}px 'Iowan Old Style', 'Palatino Linotype', Palatino, serif"
@@ -39,7 +45,7 @@ pub fn oval(pen: Pen, center: Point, across: F64, down: F64, color: Str) {
 pub fn disc(pen: Pen, center: Point, radius: F64, color: Str) {
   oval(pen, center, radius, radius, color)
   if @is_followed {
-    Audience.follow(Stroke { points: [center], width: 2.0 * radius, color })
+    @marks.push(:stroke(Stroke { points: [center], width: 2.0 * radius, color }))
   }
 }
 
@@ -64,7 +70,7 @@ pub fn line(pen: Pen, points: [Point], width: F64, color: Str) {
   pen.line_width = width
   outline(pen, points)
   pen.stroke()
-  if @is_followed { Audience.follow(Stroke { points, width, color }) }
+  if @is_followed { @marks.push(:stroke(Stroke { points, width, color })) }
 }
 
 pub fn shape(pen: Pen, points: [Point], color: Str) {
@@ -91,7 +97,7 @@ pub fn write(
   pen.text_align = align
   pen.text_baseline = :middle
   pen.fill_text(text, place.x, place.y)
-  Audience.see(Label { text, place, area: area_of(pen.measure_text(text), place), color })
+  @marks.push(:words(Label { text, place, area: area_of(pen.measure_text(text), place), color }))
 }
 
 fn area_of(letters: TextMetrics, place: Point) -> Area {
@@ -105,7 +111,7 @@ fn area_of(letters: TextMetrics, place: Point) -> Area {
 
 fn pill(pen: Pen, corner: Point, width: F64, height: F64) {
   slab(pen, corner, width, height, veil, rounding: height / 2.0)
-  Audience.cover(Area { corner, width, height })
+  @marks.push(:backing(Area { corner, width, height }))
 }
 
 // Words on a dark pill, which can be read over anything.
