@@ -40,7 +40,7 @@ test "the placard shows the opening handful, then each move as it's called, and 
 // What's written under each of a graph's columns, from left to right.
 fn column_labels(tab: BrowserTab, columns: Size) -> List<Text> {
   List.filled_by(columns, column => {
-    words_near(graph_point(tab, column, columns, 0.0).plus(at(0.0, 22.0)), 9.0, faint).join("|")
+    words_near(graph_point(tab, column, columns, 0.0).plus(at(0.0, 22.0)), 3.0, faint).join("|")
   })
 }
 
@@ -65,6 +65,23 @@ test "the graph names its moves in order, and ends its lines with the count and 
 
     tab.click("Next bowl")
   }
+}
+
+test "a small phone's graph has a short routine's signs, and every fifth number of a long one" {
+  set_time_limit(5m)
+  tab = start_game()
+  tab.resize(320, 568)
+  expect play_bowl(tab, 155).count() == 192
+  expect column_labels(tab, 7) == ["", "×2", "×2", "×2", "×2", "×2", "×2"]
+  for position in [65, 20, 5, 125] {
+    tab.click("Next bowl")
+    _ = play_bowl(tab, position)
+  }
+
+  tab.click("Next bowl")
+  expect play_bowl(tab, thousand).moves.size == 30
+  expect column_labels(tab, 31)
+    == List.filled_by(31, move => if move > 0 and move % 5 == 0 { "{move}" } else { "" })
 }
 
 test "a wide graph spells out its moves, and has each figure where it belongs" {
