@@ -3,7 +3,8 @@ import test_tabs { BrowserTab, becomes_true, css, wait }
 import ./art/geometry { Area, at }
 import ./art/ink { gold, teal }
 import ./audience { Audience, Stroke }
-import ./player { guess, play_bowl, position_of, screens, start_game, thousand, watch }
+import ./pixels { graph_point }
+import ./player { guess, play_bowl, position_of, screens, sign_of, start_game, thousand, watch }
 import ./rules/scale { stops }
 import ./spectator { Memory, Spectator, touches, words_in, words_under }
 
@@ -205,4 +206,50 @@ test "a bowl's graph has both its figures, and hides nothing, however far out th
   }
 
   expect hidden == []
+}
+
+// What's wrong with the labels below a bowl's graph.
+fn faults_in_row(tab: BrowserTab, moves: [Text]) -> List<Text> {
+  wait(250ms)
+  (start, first) =
+    (graph_point(tab, 0, moves.size + 1, 0.0), graph_point(tab, 1, moves.size + 1, 0.0))
+  spacing = first.x - start.x
+  row = Memory.labels().filter(label => label.place.y > start.y + 1.0)
+  var faults = List<Text>(), columns: List<Text> = List.filled(moves.size + 1, "")
+  for i, label in row {
+    column = (label.place.x - start.x) / spacing
+    if not column.is_near(column.round(), 0.05) { faults.push("{label.text} is between moves") }
+    columns[column.round().to_int_clamped()] = label.text
+    if i == 0 { continue }
+    before = row[i - 1]
+    gap = label.area.corner.x - before.area.corner.x - before.area.width
+    if label.place.y != before.place.y { faults.push("{label.text} is out of line") }
+    if gap < 4.0 { faults.push("{label.text} is crowded") }
+  }
+
+  // In the smallest type, 20 pixels is room for a sign and a gap.
+  are_signs = columns[1..] == moves.map(move => "{sign_of(move)}")
+    or columns[1..] == moves.map(move => "{move} {sign_of(move)}")
+  numbers = List.filled_by(moves.size, i => if i % 5 == 4 { "{i + 1}" } else { "" })
+  if not are_signs and (spacing >= 20.0 or columns[1..] != numbers) {
+    faults.push("the row reads {columns.join("|")}")
+  }
+
+  faults
+}
+
+test "a graph's moves are labeled in one clear row, however many there are"
+    with Audience, Memory = Spectator() {
+  set_time_limit(10m)
+  tab = start_game()
+  var faults = List<Text>(), sizes = List<Int>()
+  for round, position in [95, 95, 20, 65, 95, 65, 120] {
+    if round > 0 { tab.click("Next bowl") }
+    moves = play_bowl(tab, position).moves
+    sizes.push(moves.size)
+    faults.append(on_each_screen(tab, () => faults_in_row(tab, moves)))
+  }
+
+  expect sizes == [6, 7, 13, 7, 26, 30, 29]
+  expect faults == []
 }

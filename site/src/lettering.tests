@@ -5,19 +5,12 @@ import ./art/ink { dough, faint, gold, teal }
 import ./audience { Audience }
 import ./pixels { color_at, graph_point, is_bright, is_gold, is_teal }
 import ./player {
-  Seen, guess, guess_and_skip, hundred, play_bowl, start_game, thousand, watch, watch_closely,
+  Seen, guess, guess_and_skip, hundred, play_bowl, sign_of, start_game, thousand, watch, watch_closely,
 }
 import ./spectator { Memory, Spectator, words, words_in, words_near }
 
 with test_tabs
 with Audience, Memory = Spectator()
-
-table sign_of(move: Str) -> Str {
-  "Fold" or "Cut" => "×2"
-  "Thirds"        => "×3"
-  "Toss"          => "÷2"
-  else            => "+"
-}
 
 test "the placard shows the opening handful, then each move as it's called, and never the count" {
   set_time_limit(5m)

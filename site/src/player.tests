@@ -58,6 +58,13 @@ fn Seen.follow(edit self, call: Str) {
   @trays.push(new_tray)
 }
 
+pub table sign_of(move: Str) -> Str {
+  "Fold" or "Cut" => "×2"
+  "Thirds"        => "×3"
+  "Toss"          => "÷2"
+  else            => "+"
+}
+
 // Slider positions for round guesses. There are 30 to each power of ten.
 pub const ten = 5
 pub const hundred = 35
