@@ -5,7 +5,8 @@ import ./art/ink { dough, faint, gold, teal }
 import ./audience { Audience }
 import ./pixels { color_at, graph_point, is_bright, is_gold, is_teal }
 import ./player {
-  Seen, guess, guess_and_skip, hundred, play_bowl, sign_of, start_game, thousand, watch, watch_closely,
+  Seen, guess, guess_and_skip, hundred, play_bowl, sign_of, start_game, thousand, watch,
+  watch_closely,
 }
 import ./spectator { Memory, Spectator, words, words_in, words_near }
 

@@ -43,7 +43,9 @@ pub Spectator is Audience {
         }
         :backing(area) => @paint_over(area)
         :stroke(stroke) => {
-          @covered.append(@seen.filter(label => touches(stroke, label.area)).map(label => label.text))
+          @covered.append(
+            @seen.filter(label => touches(stroke, label.area)).map(label => label.text)
+          )
           @followed.push(stroke)
         }
       }

@@ -1,5 +1,6 @@
 // One bowl's count after each move, against the player's gut.
 import ../rules/intuition
+import ../rules/routine { Move }
 import ../rules/trouble { Bowl }
 import ./axis { Axis }
 import ./geometry { Point, at, ease }
@@ -11,15 +12,7 @@ pub fn draw(pen: Pen, frame: Frame, bowl: Bowl, is_logarithmic: Bool, progress: 
   routine = bowl.routine
   graph = Plot { frame, axis: axis_for(bowl, is_logarithmic), columns: routine.stages.size }
   graph.draw_grid(pen)
-  is_roomy = graph.column_width() > 84.0
-  if graph.column_width() > 40.0 { graph.label_column(pen, 0, "Start") }
-  for index, move in routine.moves {
-    graph.label_column(
-      pen,
-      index + 1,
-      if is_roomy { "{move.label} {move.sign}" } else { move.sign },
-    )
-  }
+  label_moves(pen, graph, routine.moves)
 
   truth = trail(graph, routine.stages.map(stage => Int(stage.held)), ease(progress))
   gut = trail(graph, intuition.felt_counts(bowl), ease(progress))
@@ -33,6 +26,19 @@ pub fn draw(pen: Pen, frame: Frame, bowl: Bowl, is_logarithmic: Bool, progress: 
   // On a phone, the longer words would reach the figures.
   gut_key = if frame.width < 440.0 { "Your gut" } else { "Your gut, from your guess" }
   ink.key(pen, gut_key, at(12.0, 36.0), ink.teal)
+}
+
+// Where the signs don't all fit, every fifth move has its number, as in "Move by move".
+fn label_moves(pen: Pen, graph: Plot, moves: [Move]) {
+  is_roomy = graph.column_width() > 84.0
+  signs = moves.map(move => if is_roomy { "{move.label} {move.sign}" } else { "{move.sign}" })
+  if graph.has_room_for(pen, signs) {
+    is_start_clear = graph.column_width() > 40.0 and graph.has_room_for(pen, ["Start", signs[0]])
+    if is_start_clear { graph.label_column(pen, 0, "Start") }
+    for index, sign in signs { graph.label_column(pen, index + 1, sign) }
+  } else {
+    for number in 5..=moves.size by 5 { graph.label_column(pen, number, "{number}") }
+  }
 }
 
 // A routine that ends with a toss is highest before its end.

@@ -130,7 +130,7 @@ pub fn key(pen: Pen, text: Str, corner: Point, color: Str) {
   write(pen, text, corner.plus(at(28.0, 15.0)), font, color, align: :left)
 }
 
-fn text_width(pen: Pen, text: Str, font: Str) -> F64 {
+pub fn text_width(pen: Pen, text: Str, font: Str) -> F64 {
   pen.font = font
   pen.measure_text(text).width
 }

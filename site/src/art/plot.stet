@@ -1,11 +1,12 @@
 // The empty graph: columns across, and an axis of counts up the side.
 import ./axis { Axis, short }
 import ./geometry { Point, at, mix }
-import ./ink { Frame, Pen, label_font, line, slab, write }
+import ./ink { Frame, Pen, label_font, line, slab, text_width, write }
 
 const left_margin = 56.0
 const right_margin = 20.0
 const bottom_margin = 44.0
+const label_gap = 4.0
 
 // There's room for two figures, one above the other, between the plot and the Log scale switch.
 const top_margin = 96.0
@@ -39,9 +40,19 @@ pub fn Plot.label_above(self, pen: Pen, row: Int, text: Str, color: Str) {
   write(pen, text, place, label_font(16.0), color, align: :right)
 }
 
-// Narrow columns have their labels in two rows.
+fn Plot.column_font(self) -> Text { label_font((@column_width() * 0.5).clamp(10.0, 13.0)) }
+
 pub fn Plot.label_column(self, pen: Pen, column: Int, text: Str) {
-  drop = if @column_width() < 22.0 { 13.0 * F64(column % 2) - 5.0 } else { 0.0 }
-  font = label_font((@column_width() * 0.5).clamp(10.0, 13.0))
-  write(pen, text, at(@x_of(column), @frame.height - 22.0 + drop), font, ink.faint)
+  write(pen, text, at(@x_of(column), @frame.height - 22.0), @column_font(), ink.faint)
+}
+
+// Whether these labels, one to a column, would all be clear of their neighbors.
+pub fn Plot.has_room_for(self, pen: Pen, labels: [Text]) -> Bool {
+  widths = labels.map(label => text_width(pen, label, @column_font()))
+  for column in 1..widths.size {
+    gap = @column_width() - (widths[column - 1] + widths[column]) / 2.0
+    if gap < label_gap { return false }
+  }
+
+  true
 }
