@@ -38,3 +38,17 @@ test "the bill lists the moves by their trouble, and a larger one has a longer b
     }
   }
 }
+
+test "after a perfect bowl, the slips that bring the next special are put down to earlier ones" {
+  set_time_limit(5m)
+  tab = start_game()
+  for factor in [10.0, 1.0, 0.125] {
+    _ = aim(tab, factor)
+    tab.click("Next bowl")
+  }
+
+  _ = aim(tab, 1.0)
+  expect tab.has_text(css(".miss"), "That's spot on, for 100 points.")
+  expect tab.texts(css(".coming"))
+    == ["Across your bowls so far, you've slipped on tosses. Expect more of them."]
+}
