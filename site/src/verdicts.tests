@@ -1,9 +1,13 @@
 // What the reviews and the bill tell a player about how they played.
 import test_tabs { BrowserTab, css }
-import ./player { Seen, expected_trouble, guess_and_skip, position_of, screens, start_game, watch }
+import ./player {
+  Seen, expected_trouble, guess_and_skip, play_bowl, position_of, screens, start_game, watch,
+}
 import ./rules/scale { stops }
 
 with test_tabs
+
+const every_move = ["Fold", "Cut", "Thirds", "Toss", "Join"]
 
 // Plays a bowl as far as its review, and guesses about `factor` times its count.
 fn aim(tab: BrowserTab, factor: F64) -> (Seen, Int) {
@@ -51,4 +55,38 @@ test "after a perfect bowl, the slips that bring the next special are put down t
   expect tab.has_text(css(".miss"), "That's spot on, for 100 points.")
   expect tab.texts(css(".coming"))
     == ["Across your bowls so far, you've slipped on tosses. Expect more of them."]
+}
+
+table plural_of(move: Str) -> Str {
+  "Fold"   => "folds"
+  "Cut"    => "cuts"
+  "Thirds" => "folds in thirds"
+  "Toss"   => "tosses"
+  else     => "joins"
+}
+
+test "each review names the move with the largest misses so far, and says that it's across bowls" {
+  set_time_limit(5m)
+
+  // Between them, these two games have every move as a special.
+  (positions, specials) = each(
+    ([95, 95, 20, 65, 95], ["Cut", "Toss", "Join"]),
+    ([5, 155, 20, 5, 5], ["Thirds", "Fold", "Cut"]),
+  )
+  tab = start_game()
+  var bowls = List<(Seen, Int)>(), named = List<Text>()
+  for position in positions {
+    bowls.push((play_bowl(tab, position), stops[position]))
+    if bowls.size >= 3 {
+      others = every_move.filter(move => named.last() != move)
+      worst = others.sorted_by(move => -expected_trouble(bowls, move))[0]
+      expect tab.texts(css(".coming"))
+        == ["Across your bowls so far, you've slipped on {plural_of(worst)}. Expect more of them."]
+      named.push(worst)
+    }
+
+    tab.click("Next bowl")
+  }
+
+  expect named.join(" ") == specials.join(" ")
 }
