@@ -113,7 +113,7 @@ test "a wild miss on the bowl with thirds brings more thirds" {
   }
 
   _ = play_bowl(tab, thousand)
-  expect tab.has_text(css(".coming"), "slip on folds in thirds")
+  expect tab.has_text(css(".coming"), "slipped on folds in thirds")
   tab.click("Next bowl")
   expect tab.is_visible("Bowl 4 of 7, with extra folds in thirds")
   moves = play_bowl(tab, ten).moves

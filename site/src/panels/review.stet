@@ -21,7 +21,7 @@ pub view Review(bowl: Bowl) {
       </p>
       if @coming_special is some(special) {
         <p class="muted coming">
-          "The cook saw you slip on {special.plural}. Expect more of them."
+          "Across your bowls so far, you've slipped on {special.plural}. Expect more of them."
         </p>
       }
     </div>
