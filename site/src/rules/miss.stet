@@ -61,7 +61,6 @@ proof fn fractions_keep_their_order(top: Int, bottom: Int, larger_top: Int, larg
   claim top / bottom <= larger_top / larger_bottom
 
   prove top / bottom * bottom * larger_bottom <= larger_top * bottom
-  prove top / bottom * larger_bottom <= larger_top
 }
 
 // It makes no difference which side of its count either guess is on.

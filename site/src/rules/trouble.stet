@@ -36,7 +36,6 @@ proof fn last_bowl_adds(bowls: [Bowl], move: Move) {
   claim misses(bowls, move).sum() == earlier.sum() + last.routine.times(move) * last.miss().steps()
 
   misses_add_up(bowls, move)
-  misses_add_up(bowls[..bowls.size - 1], move)
 }
 
 // An average number of steps. It's kept as a fraction, so that two can be compared exactly.
@@ -118,7 +117,7 @@ pub fn next_special(bowls: [Bowl], last: Move?) -> Move? {
     }
   }
 
-  // That goes by the exact averages.
+  // The same, in terms of the misses themselves.
   claim if result is some(special) {
     every move: Move {
       last == move
@@ -136,6 +135,7 @@ pub fn next_special(bowls: [Bowl], last: Move?) -> Move? {
 
   var worst: Move? = none, most = Trouble { total: 0, count: 1 }
   for index, move in Move.all {
+    // `most` is the trouble of `worst`, and no move so far has more.
     invariant if worst is some(found) {
       last != found and most == trouble(bowls, found) and most.total > 0
     } else {
@@ -151,6 +151,7 @@ pub fn next_special(bowls: [Bowl], last: Move?) -> Move? {
     prove every other in Move.all[..index] {
       last == other or is_at_most(trouble(bowls, other), average)
     } by {
+      // This move beats the one that beat the rest.
       order_is_transitive(trouble(bowls, other), most, average)
     }
 
