@@ -35,7 +35,7 @@ dialog th { background: var(--panel); }
 .panel { display: grid; grid-template-columns: minmax(0, 1fr); gap: 0.9rem; }
 .spread { display: flex; gap: 0.75rem 2rem; align-items: center; justify-content: space-between; }
 .words { display: grid; gap: 0.35rem; }
-.buttons { display: flex; flex: none; gap: 0.5rem; }
+.buttons { display: flex; flex: none; flex-wrap: wrap; gap: 0.5rem; }
 .figure { font: 700 2.6rem/1.1 var(--font-heading); font-variant-numeric: lining-nums tabular-nums; }
 
 @media (max-width: 720px) {
@@ -43,5 +43,5 @@ dialog th { background: var(--panel); }
   .spread { flex-direction: column; align-items: stretch; }
   dialog { max-width: calc(100% - 1rem); padding: 1rem 0.75rem; }
   dialog :is(th, td) { padding-inline: 0.2rem !important; font-size: 0.8rem; }
-  .buttons > * { flex: 1 1 auto; }
+  .buttons > button { flex: 1 1 auto; padding-inline: 0.5rem; }
 }

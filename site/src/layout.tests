@@ -1,5 +1,5 @@
 // That what the page shows can be seen, on screens of every size.
-import test_tabs { BrowserTab, becomes_true, css, wait }
+import test_tabs { BoundingBox, BrowserTab, becomes_true, css, open_tab, wait }
 import ./art/geometry { Area, at }
 import ./art/ink { gold, teal }
 import ./audience { Audience, Stroke }
@@ -22,13 +22,38 @@ fn on_each_screen(tab: BrowserTab, find: fn() -> List<Text>) -> List<Text> {
   found
 }
 
-// Nothing that holds words is too narrow for them, and nothing has to be scrolled sideways.
-fn screens_that_cut_words(tab: BrowserTab) -> List<Text> {
+// What's inside the padding of the dialog, which may scroll, or else of the panel below the
+// picture.
+fn room_for_buttons(tab: BrowserTab, panel: Str) -> BoundingBox {
+  if panel == "dialog" { return tab.bounding_box(css("dialog .panel")) }
+  BoundingBox { x, y, width, height } = tab.bounding_box(css(panel))
+  side = if tab.bounding_box(css("html")).width <= 720.0 { 16.0 } else { 28.0 }
+  BoundingBox { x: x + side, y: y + 8.0, width: width - 2.0 * side, height: height - 22.4 }
+}
+
+fn stray_buttons(tab: BrowserTab) -> List<Text> {
+  panel = if tab.count(css("dialog")) > 0 { "dialog" } else { ".dock" }
+  names = tab.texts(css("{panel} button"))
+  if names.is_empty() { return [] }
+  room = room_for_buttons(tab, panel)
+  var found = List<Text>()
+  for index, box in tab.bounding_boxes(css("{panel} button")) {
+    is_inside = -0.1 <= box.x - room.x <= room.width - box.width + 0.1
+      and -0.1 <= box.y - room.y <= room.height - box.height + 0.1
+    if not is_inside { found.push("{names[index]} strays") }
+  }
+
+  found
+}
+
+// Nothing that holds words is too narrow for them, nothing has to be scrolled sideways, and every
+// button is inside its panel's padding.
+fn misfits(tab: BrowserTab) -> List<Text> {
   holders = css("html, main, h1, h2, h3, p, li, button, label, dialog, :has(> table), table *")
-  on_each_screen(tab, () => if tab.overflows_horizontally(holders) {
-    ["words are cut"]
-  } else {
-    []
+  on_each_screen(tab, () => {
+    var faults = stray_buttons(tab)
+    if tab.overflows_horizontally(holders) { faults.push("words are cut") }
+    faults
   })
 }
 
@@ -41,27 +66,32 @@ test "the working shows every digit of a count over 100,000" {
   expect not tab.overflows_horizontally(css("td, td *"))
 }
 
-test "no words are cut short at any point in a game, even with the longest guesses" {
+test "the welcome's words and buttons fit every screen" {
+  set_time_limit(3m)
+  expect misfits(open_tab("/")) == []
+}
+
+test "the words and buttons fit at every point in a game, even with the longest guesses" {
   set_time_limit(8m)
   tab = start_game()
   for round in 1..=7 {
-    expect screens_that_cut_words(tab) == []
+    expect misfits(tab) == []
     _ = watch(tab)
     tab.type("Your guess", "185")
-    expect screens_that_cut_words(tab) == []
+    expect misfits(tab) == []
     tab.click("Count them")
     wait(750ms)
-    expect screens_that_cut_words(tab) == []
+    expect misfits(tab) == []
     tab.click("Skip")
     wait(750ms)
-    expect screens_that_cut_words(tab) == []
+    expect misfits(tab) == []
     tab.click("Move by move")
-    expect screens_that_cut_words(tab) == []
+    expect misfits(tab) == []
     tab.click("Close")
     tab.click(if round < 7 { "Next bowl" } else { "See the bill" })
   }
 
-  expect screens_that_cut_words(tab) == []
+  expect misfits(tab) == []
 }
 
 fn is_in_sight(tab: BrowserTab, target: Str, window_height: Int) -> Bool {
