@@ -1,6 +1,6 @@
 // A whole game: each bowl's count, tied to its guess by a noodle as long as the error.
+import ../rules/bowl { Bowl }
 import ../rules/routine { most_strands }
-import ../rules/trouble { Bowl }
 import ./axis
 import ./geometry { Point, at }
 import ./ink { Frame, Pen, disc, label_font, line, write }

@@ -1,7 +1,7 @@
 // One bowl's count after each move, against the player's gut.
+import ../rules/bowl { Bowl }
 import ../rules/intuition
 import ../rules/routine { Move }
-import ../rules/trouble { Bowl }
 import ./axis { Axis }
 import ./geometry { Point, at, ease }
 import ./ink { Frame, Pen, disc, faded, line, shape }

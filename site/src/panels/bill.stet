@@ -1,6 +1,7 @@
 import widgets/toasts
+import ../rules/bowl { Bowl }
 import ../rules/scoring { full_points }
-import ../rules/trouble { Bowl, ranked }
+import ../rules/trouble { ranked }
 import ../rules/wording
 import ../session
 

@@ -1,5 +1,5 @@
+import ../rules/bowl { Bowl }
 import ../rules/intuition { felt_doubling }
-import ../rules/trouble { Bowl }
 import ../rules/wording
 import ../session
 import ./working { Working }

@@ -2,8 +2,8 @@
 import fields
 import extra/data_table
 import widgets/dialog
+import ../rules/bowl { Bowl }
 import ../rules/intuition { felt_counts }
-import ../rules/trouble { Bowl }
 
 data Step { move: Text, held: Text, aside: Text, felt: Text }
 Step is fields.Fields

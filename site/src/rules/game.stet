@@ -1,11 +1,12 @@
 // A game, from its first routine to its final score.
 import random { Rng }
+import ./bowl { Bowl }
 import ./compose { features }
 import ./menu { courses, tasting_bowls }
 import ./routine { Move, Routine, Strands }
 import ./scoring
 import ./timing { Cue, Timeline, longest_frame }
-import ./trouble { Bowl, next_special }
+import ./trouble { next_special }
 
 // A phase ignores buttons for this long, so that a double click doesn't rush through it.
 const settling_time = 400

@@ -1,6 +1,6 @@
 // A player's gut, worked backward from their one guess. It's taken to have felt every move as the
 // same power of its real factor, so a gut that feels ×2 as ×1.5 feels ×4 as ×2.25.
-import ./trouble { Bowl }
+import ./bowl { Bowl }
 
 fn felt_power(bowl: Bowl) -> F64 {
   require bowl.routine.count() > bowl.routine.start()

@@ -1,6 +1,6 @@
-// A miss is the larger of a guess and the count, divided by the smaller.
-import ./routine { Strands }
-import ./scoring { full_points, points }
+// A miss is the larger of a guess and the truth, divided by the smaller.
+import ./routine { most_strands }
+import ./scoring { bullseye }
 
 // A miss is measured by its logarithm, so that a geometric mean of misses is a plain average. That
 // is kept in whole steps, which add and compare exactly, and this many of them make a doubling.
@@ -9,7 +9,10 @@ pub const doubling = 1 << 24
 // A ratio of 1, as a fixed-point number.
 const one = 1 << 25
 
-pub data Miss { guess: Strands, truth: Strands }
+// A stretch compares two growths, which takes the product of two counts on each side.
+type Product = Int where 1 <= it <= most_strands * most_strands
+
+pub data Miss { guess: Product, truth: Product }
 
 // Whether this miss is at least `factor` times the other, with nothing rounded.
 pub spec fn Miss.is_at_least(self, factor: Int, other: Miss) -> Bool {
@@ -17,19 +20,20 @@ pub spec fn Miss.is_at_least(self, factor: Int, other: Miss) -> Bool {
     >= factor * max(other.guess, other.truth) * min(@guess, @truth)
 }
 
-// A guess that gets full points has a miss of 1, which is no steps.
+// A guess that's near enough for full points has a miss of 1, which is no steps.
 pub fn Miss.steps(self) -> Int {
   claim result >= 0
-  claim (result == 0) == (points(@guess, @truth) == 100)
+  claim (result == 0) == (100 * min(@guess, @truth) >= 90 * max(@guess, @truth))
 
-  if points(@guess, @truth) == full_points { 0 } else { logarithm(@ratio(), doubling) }
+  if 100 * min(@guess, @truth) >= bullseye * max(@guess, @truth) { return 0 }
+  logarithm(@ratio(), doubling)
 }
 
-fn Miss.ratio(self) -> Int { one * max(@guess, @truth) / min(@guess, @truth) }
+fn Miss.ratio(self) -> i128 { i128(one) * max(@guess, @truth) / min(@guess, @truth) }
 
 // Each halving of the ratio earns `worth`. Squaring doubles the halvings that are left in it, so
 // from then on they earn half as much.
-fn logarithm(ratio: Int, worth: Int) -> Int {
+fn logarithm(ratio: i128, worth: Int) -> Int {
   require ratio >= one and 0 <= worth <= doubling
   claim terminates
   claim 0 <= result <= ratio
@@ -42,7 +46,7 @@ fn logarithm(ratio: Int, worth: Int) -> Int {
   logarithm(ratio * ratio / one, worth / 2)
 }
 
-proof fn logarithm_rises(low: Int, high: Int, worth: Int) {
+proof fn logarithm_rises(low: i128, high: i128, worth: Int) {
   require one <= low <= high and 0 <= worth <= doubling
   claim logarithm(low, worth) <= logarithm(high, worth)
   decreases (worth, low)

@@ -1,4 +1,4 @@
-fn rounded(guess: Strands, truth: Strands) -> F64 {
+fn rounded(guess: Product, truth: Product) -> F64 {
   (F64(Miss { guess, truth }.steps()) / F64(doubling)).exp2()
 }
 
@@ -12,4 +12,8 @@ test "a miss is rounded down by less than one part in a million, from the least 
     expect exact * 0.999999 < rounded(guess, 10_000_000) <= exact
     guess += 1 + guess / 1000
   }
+}
+
+test "the largest miss that a stretch could have is rounded no more than that" {
+  expect 0.999999e14 < rounded(1, 100_000_000_000_000) <= 1e14
 }

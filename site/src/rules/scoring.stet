@@ -4,7 +4,7 @@ import ./routine { Strands }
 pub const full_points = 100
 
 // The scale has only round numbers, so a guess that reaches this percentage counts as exact.
-const bullseye = 90
+pub const bullseye = 90
 
 pub type Points = Int where 0 <= it <= full_points
 

@@ -1,41 +1,31 @@
 // Which moves go with a player's largest errors.
+import ./bowl { Bowl }
 import ./miss { Miss, doubling }
-import ./routine { Move, Routine, Strands }
-import ./scoring { Points }
+import ./routine { Move }
 
-// A routine, and what the player made of it.
-pub data Bowl { routine: Routine, guess: Strands }
+// The steps of a stretch's miss, listed once for each time that the move was made in it.
+spec fn misses(bowls: [Bowl], move: Move) -> [Int] { bowls.flat_map(bowl => misses_in(bowl, move)) }
 
-pub fn Bowl.points(self) -> Points { scoring.points(@guess, @routine.count()) }
-
-fn Bowl.miss(self) -> Miss { Miss { guess: @guess, truth: @routine.count() } }
-
-// The steps of a bowl's miss, listed once for each time that the move was made in it.
-spec fn misses(bowls: [Bowl], move: Move) -> [Int] {
-  bowls.flat_map(
-    bowl => bowl.routine.moves
-      .filter(made => made == move)
-      .map(_ => Miss { guess: bowl.guess, truth: bowl.routine.count() }.steps())
-  )
+spec fn misses_in(bowl: Bowl, move: Move) -> [Int] {
+  range_list(0, bowl.routine.moves.size)
+    .filter(index => bowl.routine.moves[index] == move)
+    .map(index => bowl.stretch_at(index).steps())
 }
 
-proof fn misses_add_up(bowls: [Bowl], move: Move) {
-  claim misses(bowls, move).size == bowls.sum(bowl => Int(bowl.routine.times(move)))
-  claim misses(bowls, move).sum()
-    == bowls.sum(bowl => bowl.routine.times(move) * bowl.miss().steps())
-
-  if bowls.size > 0 { misses_add_up(bowls[..bowls.size - 1], move) }
+spec fn has_slipped_on(bowl: Bowl, move: Move) -> Bool {
+  any index, made in bowl.routine.moves { made == move and bowl.stretch_at(index).is_a_slip() }
 }
 
-proof fn last_bowl_adds(bowls: [Bowl], move: Move) {
-  require bowls.size > 0
+fn blame(bowl: Bowl, move: Move) -> Int {
+  claim result == misses_in(bowl, move).sum()
+  claim result >= 0 and (result > 0) == has_slipped_on(bowl, move)
 
-  spec earlier = misses(bowls[..bowls.size - 1], move)
-  spec last = bowls[bowls.size - 1]
-  claim misses(bowls, move).size == earlier.size + last.routine.times(move)
-  claim misses(bowls, move).sum() == earlier.sum() + last.routine.times(move) * last.miss().steps()
+  var steps = 0
+  for index, made in bowl.routine.moves {
+    if made == move { steps += bowl.stretch_at(index).steps() }
+  }
 
-  misses_add_up(bowls, move)
+  steps
 }
 
 // An average number of steps. It's kept as a fraction, so that two can be compared exactly.
@@ -54,28 +44,41 @@ proof fn order_is_transitive(low: Trouble, middle: Trouble, high: Trouble) {
   claim if is_at_most(low, middle) and is_at_most(middle, high) { is_at_most(low, high) }
 }
 
-// The geometric mean of the misses on the bowls with this move, where a bowl counts once for each
-// time that the move was made. It's 1, or no steps, for a move that was never made.
+// The geometric mean of the misses on the stretches with this move, where a stretch counts once for
+// each time that the move was made. It's 1, or no steps, for a move that was never made.
 pub fn trouble(bowls: [Bowl], move: Move) -> Trouble {
   claim result.total == misses(bowls, move).sum()
   claim result.count == max(misses(bowls, move).size, 1)
-  claim (result.total > 0)
-    == any bowl in bowls { bowl.routine.times(move) > 0 and bowl.points() < 100 }
+  claim (result.total > 0) == any bowl in bowls { has_slipped_on(bowl, move) }
 
-  proof misses_add_up(bowls, move)
   times = bowls.sum(bowl => Int(bowl.routine.times(move)))
-  steps = bowls.sum(bowl => bowl.routine.times(move) * bowl.miss().steps())
-  Trouble { total: steps, count: max(times, 1) }
+  Trouble { total: bowls.sum(bowl => blame(bowl, move)), count: max(times, 1) }
+}
+
+spec fn is_ordinary(bowls: [Bowl]) -> Bool {
+  every bowl in bowls { not bowl.is_lesson }
+}
+
+spec fn final_miss(bowl: Bowl) -> Miss { Miss { guess: bowl.guess, truth: bowl.routine.count() } }
+
+// Outside a lesson, every move takes the miss of its bowl's one guess.
+pub proof fn ordinary_moves_share_the_blame(bowl: Bowl, move: Move) {
+  require not bowl.is_lesson
+  claim misses_in(bowl, move).size == bowl.routine.times(move)
+  claim every steps in misses_in(bowl, move) { steps == final_miss(bowl).steps() }
+  claim has_slipped_on(bowl, move) == (bowl.routine.times(move) > 0 and bowl.points() < 100)
 }
 
 // The same routines, with each guess at least as far out as before, on either side.
 spec fn is_no_better(after: [Bowl], before: [Bowl]) -> Bool {
   after.size == before.size and every i in 0..after.size {
-    after[i].routine == before[i].routine and after[i].miss().is_at_least(1, before[i].miss())
+    after[i].routine == before[i].routine
+      and final_miss(after[i]).is_at_least(1, final_miss(before[i]))
   }
 }
 
 pub proof fn worse_guesses_never_lower_a_trouble(before: [Bowl], after: [Bowl], move: Move) {
+  require is_ordinary(before) and is_ordinary(after)
   require is_no_better(after, before)
   claim misses(before, move).size == misses(after, move).size
   claim misses(before, move).sum() <= misses(after, move).sum()
@@ -84,15 +87,12 @@ pub proof fn worse_guesses_never_lower_a_trouble(before: [Bowl], after: [Bowl], 
   if before.size == 0 { return }
   last = before.size - 1
   worse_guesses_never_lower_a_trouble(before[..last], after[..last], move)
-  miss.larger_never_counts_for_less(after[last].miss(), before[last].miss())
-  times = before[last].routine.times(move)
-  prove times * before[last].miss().steps() <= times * after[last].miss().steps()
-  last_bowl_adds(before, move)
-  last_bowl_adds(after, move)
+  miss.larger_never_counts_for_less(final_miss(after[last]), final_miss(before[last]))
 }
 
 // Any of the guesses can change sides, and miss by the same factor.
 pub proof fn high_and_low_give_the_same_trouble(bowls: [Bowl], mirrored: [Bowl], move: Move) {
+  require is_ordinary(bowls) and is_ordinary(mirrored)
   require bowls.size == mirrored.size
   require every i, bowl in bowls {
     mirrored[i].routine == bowl.routine
@@ -128,8 +128,12 @@ pub fn next_special(bowls: [Bowl], last: Move?) -> Move? {
 
   claim if result is not none { result != last }
 
-  // Nobody is drilled on a move that was only ever in bowls that they got right.
+  // Nobody is drilled on a move that was only ever in stretches that they got right.
   claim if result is some(special) {
+    any bowl in bowls { has_slipped_on(bowl, special) }
+  }
+
+  claim if result is some(special) and is_ordinary(bowls) {
     any bowl in bowls { bowl.routine.times(special) > 0 and bowl.points() < 100 }
   }
 
@@ -173,28 +177,15 @@ pub proof fn lesser_misses_wait(
 ) {
   require last != greater and any bowl in bowls { bowl.routine.times(greater) > 0 }
   require every bowl in bowls {
-    bowl.routine.times(lesser) == 0 or bound.is_at_least(1, bowl.miss())
-  }
-
-  require every bowl in bowls {
-    bowl.routine.times(greater) == 0 or bowl.miss().is_at_least(2, bound)
+    every index, made in bowl.routine.moves {
+      (made != lesser or bound.is_at_least(1, bowl.stretch_at(index).miss()))
+        and (made != greater or bowl.stretch_at(index).miss().is_at_least(2, bound))
+    }
   }
 
   claim next_special(bowls, last) != lesser
 
   limit = bound.steps()
-  prove every bowl in bowls {
-    bowl.routine.times(lesser) == 0 or bowl.miss().steps() <= limit
-  } by {
-    if bowl.routine.times(lesser) > 0 { miss.larger_never_counts_for_less(bound, bowl.miss()) }
-  }
-
-  prove every bowl in bowls {
-    bowl.routine.times(greater) == 0 or bowl.miss().steps() > limit
-  } by {
-    if bowl.routine.times(greater) > 0 { miss.there_is_no_ceiling(bowl.miss(), bound) }
-  }
-
   prove every steps in misses(bowls, lesser) { steps <= limit }
   prove every steps in misses(bowls, greater) { steps > limit }
   spec few = misses(bowls, lesser)

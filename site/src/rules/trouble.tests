@@ -1,5 +1,7 @@
-import ./routine { Handful, scripted }
-import ./samples { with_a_toss, with_cuts, with_thirds }
+import ./bowl { Answer }
+import ./routine { Handful, Strands, scripted }
+import ./scoring { points }
+import ./samples { taught, with_a_toss, with_cuts, with_thirds }
 
 // These miss by 1, 4 and 2.
 fn three_bowls() -> List<Bowl> {
@@ -74,6 +76,24 @@ test "near guesses that all score 100 bring no special" {
   expect next_special(bowls, none) is none
 }
 
+test "in a lesson, each move takes its own stretch's miss, even if the bowl scores 100" {
+  bowls = [taught([10], with_a_toss(each(50, 200)))]
+  expect troubles(bowls, 2) == ["2.52", "1.00", "1.00", "4.00", "1.00"]
+  expect next_special(bowls, none) == :toss
+}
+
+test "a lesson finds the joins that an ordinary game would put down to tosses" {
+  bowls = [
+    taught([90], with_cuts(100)),
+    taught([], with_thirds(300)),
+    taught([40], with_a_toss(25)),
+  ]
+  expect bowls.map(bowl => Int(bowl.points())) == [52, 100, 12]
+  expect troubles(bowls, 2) == ["1.49", "1.00", "1.00", "1.00", "8.00"]
+  expect next_special(bowls, none) == :join and ranked(bowls)[..2] == [:join, :fold]
+  expect next_special(tasting(100, 300, 25), none) == :toss
+}
+
 // A bowl of any shape. Moves that the cook can't make are left out.
 data Played { start: Handful, moves: [Move; 10], guess: Strands }
 
@@ -123,5 +143,42 @@ test "each trouble is within the rounding of its exact value" (plays: [Played; 7
   for move in Move.all {
     (found, exact) = (trouble(bowls, move).doublings().exp2(), model_trouble(bowls, move))
     expect exact / rounding <= found <= exact * rounding
+  }
+}
+
+// A lesson's bowl of any shape, with a guess ready for each move that might be followed by one.
+data Taught { start: Handful, moves: [Move; 17], guesses: [Strands; 17] }
+
+// A move's trouble in a lesson, as README.md defines it. This also returns the bowls.
+fn model_lesson(plays: [Taught], move: Move) -> (List<Bowl>, F64) {
+  var bowls = List<Bowl>(), logarithms = List<F64>()
+  for played in plays {
+    routine = scripted(played.start, played.moves)
+    var answers = List<Answer>(), times = 0, guess: Strands = played.start, count = guess
+    for index, made in routine.moves {
+      if made == move { times += 1 }
+      (new_guess, new_count) = (played.guesses[index], routine.stages[index + 1].held)
+      if index + 1 < routine.moves.size {
+        if index % 5 != 4 or new_count < 5 { continue }
+        answers.push(Answer { moves: index + 1, guess: new_guess })
+      }
+
+      (felt, real) = (F64(new_guess) / F64(guess), F64(new_count) / F64(count))
+      is_fine =
+        min(felt, real) / max(felt, real) > 0.9 - 1e-14 or points(new_guess, new_count) == 100
+      logarithms.grow_by(times, if is_fine { 0.0 } else { (felt / real).ln().abs() })
+      (times, guess, count) = (0, new_guess, new_count)
+    }
+
+    bowls.push(Bowl { routine, guess, is_lesson: true, answers })
+  }
+
+  (bowls, (logarithms.sum() / F64(max(logarithms.size, 1))).exp())
+}
+
+test "each trouble in a lesson is within the rounding of its exact value" (plays: [Taught; 3]) {
+  for move in Move.all {
+    (bowls, exact) = model_lesson(plays, move)
+    expect exact / rounding <= trouble(bowls, move).doublings().exp2() <= exact * rounding
   }
 }

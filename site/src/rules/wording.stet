@@ -1,7 +1,8 @@
 // Results, put into words.
+import ./bowl { Bowl }
 import ./routine { Strands }
 import ./scoring { full_points, points }
-import ./trouble { Bowl, Trouble }
+import ./trouble { Trouble }
 
 pub fn miss(guess: Strands, truth: Strands) -> Text {
   if points(guess, truth) == full_points { return "spot on" }
