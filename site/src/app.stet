@@ -33,7 +33,7 @@ view Page() {
 view Panel() {
   match session.phase {
     :watching => <Watching/>
-    :guessing => <Guessing/>
+    :stopped | :guessing => <Guessing/>
     :counting(guess) => <Counting guess={guess}/>
     :reviewing => if session.served.last() is some(bowl) { <Review bowl={bowl}/> }
     :finished => <Bill bowls={session.served} score={session.score}/>

@@ -7,11 +7,12 @@ import ./art/game_graph
 import ./art/growth_graph
 import ./art/ink { Frame, Pen, faded }
 import ./art/kitchen
+import ./rules/timing { Cue }
 
 var is_logarithmic = false
 
 live description = match session.phase {
-  :watching | :guessing => "A cook pulling noodles"
+  :watching | :stopped | :guessing => "A cook pulling noodles"
   :counting(_) => "The bundle's cut end, counted in tens, hundreds and thousands"
   :reviewing => "A graph of the count after each move, against your gut"
   :finished => "A graph of each bowl's count, against your guess"
@@ -51,15 +52,16 @@ fn draw(pen: Pen, frame: Frame, time: F64) {
   is_calm = Window.matches_media("(prefers-reduced-motion: reduce)")
   seconds = if is_calm { 0.0 } else { time / 1000.0 }
   game = session.current
+  still: Cue = :pause(game.next_question())
   match game.phase {
     _ if not session.has_begun => kitchen.draw(pen, frame, demo.lesson, session.demo_cue, seconds)
     :watching => kitchen.draw(pen, frame, game.routine, game.routine_cue(), seconds)
-    :guessing => kitchen.draw(pen, frame, game.routine, :pause, seconds)
+    :stopped | :guessing => kitchen.draw(pen, frame, game.routine, still, seconds)
     :counting(guess) => {
       // The stall rushes up and dissolves into the bundle's cut end.
       dive = if is_calm { 1.0 } else { F64(game.elapsed) / 800.0 }
       if dive < 1.0 {
-        kitchen.draw(pen, frame, game.routine, :pause, seconds, zoom: 9.0.pow(dive * dive))
+        kitchen.draw(pen, frame, game.routine, still, seconds, zoom: 9.0.pow(dive * dive))
       }
 
       faded(pen, 2.5 * dive - 1.5, () => {

@@ -27,7 +27,7 @@ pub fn draw(pen: Pen, frame: Frame, routine: Routine, cue: Cue, seconds: F64, zo
   pose = match cue {
     :opening(_) => poses.resting(routine.stages[0])
     :step(index, progress) => poses.moving(routine.stages[index], routine.moves[index], progress)
-    :pause => poses.resting(routine.stages[routine.moves.size])
+    :pause(moves) => poses.resting(routine.stages[moves])
   }
 
   origin = at(frame.width / 2.0, (bundle_y * (1.0 - zoom) - bounds.top) * scale)
@@ -51,7 +51,7 @@ fn draw_flourishes(pen: Pen, routine: Routine, cue: Cue) {
       draw_flour_puff(pen, index, progress)
       draw_placard(pen, move.sign, move.label, progress)
     }
-    :pause => draw_placard(pen, "?", "strands", 1.0)
+    :pause(_) => draw_placard(pen, "?", "strands", 1.0)
   }
 }
 

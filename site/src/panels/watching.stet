@@ -17,7 +17,9 @@ pub view Watching() {
           <span class="sr-only">"{index + 1}. "</span>
           {@routine.moves[index].label}
         }
-        :pause => "Done!"
+        :pause(moves) if moves == @routine.moves.size => "Done!"
+        :pause(moves) if moves == session.current.last_question() => "Carrying on…"
+        :pause(_) => "Hold on…"
       }
     </p>
   </div>

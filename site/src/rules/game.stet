@@ -1,7 +1,8 @@
 // A game, from its first routine to its final score.
 import random { Rng }
-import ./bowl { Bowl }
+import ./bowl { Answer, Bowl, are_in_order }
 import ./compose { features }
+import ./lesson { is_a_stop }
 import ./menu { courses, tasting_bowls }
 import ./routine { Move, Routine, Strands }
 import ./scoring
@@ -11,7 +12,8 @@ import ./trouble { next_special }
 // A phase ignores buttons for this long, so that a double click doesn't rush through it.
 const settling_time = 400
 
-pub type Phase = watching | guessing | counting(guess: Strands) | reviewing | finished
+// Only a lesson is ever `stopped`, to ask how many so far.
+pub type Phase = watching | stopped | guessing | counting(guess: Strands) | reviewing | finished
 
 // The count is on the guessing scale, and it has grown, which the gut's line needs.
 spec fn is_fit_to_serve(routine: Routine) -> Bool {
@@ -20,7 +22,8 @@ spec fn is_fit_to_serve(routine: Routine) -> Bool {
 
 spec fn comes_next(before: Phase, after: Phase) -> Bool {
   match before {
-    :watching => after == :guessing
+    :watching => after is :stopped | :guessing
+    :stopped => after == :watching
     :guessing => after is :counting(_)
     :counting(_) => after == :reviewing
     :reviewing => after is :watching | :finished
@@ -28,16 +31,29 @@ spec fn comes_next(before: Phase, after: Phase) -> Bool {
   }
 }
 
-// When a move begins, in milliseconds. The opening handful has the first two seconds.
-spec fn start_of_move(index: Int, pace: Int) -> Int { 2000 + index * pace }
+// When a move begins, in milliseconds, if the cook went on from move `first`. The opening handful
+// has two seconds, and an answer is followed by one.
+spec fn start_of_move(index: Int, first: Int, pace: Int) -> Int {
+  (if first == 0 { 2000 } else { 1000 }) + (index - first) * pace
+}
+
+// Each stop up to move `last` has an answer, and nothing else has.
+spec fn has_each_answer(answers: [Answer], routine: Routine, last: Int) -> Bool {
+  (every answer in answers { is_a_stop(routine, answer.moves) }) and every moves in 0..=last {
+    not is_a_stop(routine, moves) or any answer in answers { answer.moves == moves }
+  }
+}
 
 pub type Game {
   rng: Rng,
+  pub readonly is_lesson: Bool = false,
   // A bowl is added once it's been counted, so that the score can't spoil the count.
   pub readonly served: List<Bowl> = [],
   pub readonly round: Int = 0,
   pub readonly routine: Routine,
   pub readonly special: Move? = none,
+  // The guesses at this bowl's stops so far.
+  pub readonly answers: List<Answer> = [],
   pub readonly phase: Phase = :watching,
   // The milliseconds since this phase began.
   pub readonly elapsed: Int = 0,
@@ -55,8 +71,22 @@ pub type Game {
   claim if @round < 3 { @special is none }
   claim is_fit_to_serve(@routine)
   claim every bowl in @served { is_fit_to_serve(bowl.routine) }
-  // A routine plays from its opening, and is never swapped or hurried. The game asks for a guess
-  // only after a frame in which the last move was already over.
+  // A lesson stays a lesson, and an ordinary game never stops.
+  claim every method { @is_lesson == old @is_lesson }
+  claim every bowl in @served { bowl.is_lesson == @is_lesson }
+  claim if not @is_lesson { @answers.is_empty() and @phase != :stopped }
+  // A lesson asks at each stop in turn, and the final question waits until none is left.
+  claim are_in_order(@answers, @routine)
+  claim if @is_lesson { has_each_answer(@answers, @routine, @last_question()) }
+  claim if @phase == :stopped { is_a_stop(@routine, @next_question()) }
+  claim if @phase is not :watching | :stopped { @next_question() == @routine.moves.size }
+  claim every bowl in @served {
+    if bowl.is_lesson {
+      has_each_answer(bowl.answers, bowl.routine, bowl.routine.moves.size)
+    }
+  }
+  // A routine plays from its opening, goes on from each stop, and is never swapped or hurried. The
+  // game asks a question only after a frame in which the move before it was already over.
   claim every method {
     if old @phase != :watching {
       if @phase == :watching { @elapsed == 0 }
@@ -64,8 +94,20 @@ pub type Game {
       @routine == old @routine and old @elapsed <= @elapsed <= old @elapsed + 250
     } else {
       @routine == old @routine
-        and @phase == :guessing
-        and old @elapsed >= start_of_move(@routine.moves.size, courses[@round].pace)
+        and @phase is :stopped | :guessing
+        and old @elapsed >= start_of_move(@next_question(), @last_question(), courses[@round].pace)
+    }
+  }
+  // Leaving a stop adds one answer, which stays until the next bowl begins with none.
+  claim every method {
+    if old @phase == :stopped and @phase != :stopped {
+      @answers.size == old @answers.size + 1
+        and @answers[..old @answers.size] == old @answers
+        and @last_question() == old @next_question()
+    } else if old @phase == :reviewing and @phase == :watching {
+      @answers.is_empty()
+    } else {
+      @answers == old @answers
     }
   }
   // A bowl that's been recorded is never changed or removed.
@@ -75,7 +117,9 @@ pub type Game {
   // A guess that's locked in stays so, until it's recorded with the routine that it was for.
   claim every method {
     if old @phase is :counting(guess) and @phase != old @phase {
-      @served == old @served + [Bowl { routine: old @routine, guess }]
+      @served
+        == old @served
+          + [Bowl { routine: old @routine, guess, is_lesson: @is_lesson, answers: old @answers }]
     } else {
       @served == old @served
     }
@@ -93,17 +137,21 @@ pub type Game {
   claim every method except [guess] {
     if old @phase == :guessing { @phase == :guessing }
   }
+  claim every method except [answer] {
+    if old @phase == :stopped { @phase == :stopped }
+  }
   // After the tasting, each bowl's special comes from the player's troubles.
   claim every method {
     if @round != old @round and @round >= 3 { @special == next_special(@served, old @special) }
   }
 
-pub fn Game.new(seed: Int) -> Game {
+pub fn Game.new(seed: Int, is_lesson: Bool = false) -> Game {
   claim result.round == 0 and result.phase == :watching and result.elapsed == 0
+  claim result.is_lesson == is_lesson and result.answers.is_empty()
 
   var rng = random.new(seed)
   routine = courses[0].cook(none, edit rng)
-  Game { rng, routine }
+  Game { rng, is_lesson, routine }
 }
 
 pub fn Game.score(self) -> Int {
@@ -116,16 +164,29 @@ pub fn Game.has_settled(self) -> Bool { @elapsed >= settling_time }
 
 pub fn Game.is_last_round(self) -> Bool { @round == courses.size - 1 }
 
-fn Game.routine_timeline(self) -> Timeline { timing.of_routine(@routine, courses[@round].pace) }
+// The moves that had been made by the latest answer, or 0 before the first.
+pub fn Game.last_question(self) -> Int { @answers.last()?.moves else 0 }
+
+// The moves that are made by the question that's coming, or is being asked.
+pub fn Game.next_question(self) -> Int {
+  if @is_lesson { lesson.next_question(@routine, @last_question()) } else { @routine.moves.size }
+}
+
+fn Game.routine_timeline(self) -> Timeline {
+  timing.of_moves(@last_question(), @next_question(), courses[@round].pace)
+}
 
 pub fn Game.routine_cue(self) -> Cue {
   // Each move is the one to show for the whole of its time, at this bowl's pace.
   spec pace = courses[@round].pace
+  spec first = @last_question()
+  spec end = @next_question()
   claim match result {
-    :opening(_) => @elapsed < start_of_move(0, pace)
-    :step(index, _) => 0 <= index < @routine.moves.size
-      and start_of_move(index, pace) <= @elapsed < start_of_move(index + 1, pace)
-    :pause => @elapsed >= start_of_move(@routine.moves.size, pace)
+    :opening(_) => first == 0 and @elapsed < start_of_move(0, 0, pace)
+    :step(index, _) => first <= index < end
+      and start_of_move(index, first, pace) <= @elapsed < start_of_move(index + 1, first, pace)
+    :pause(moves) => (moves == end and @elapsed >= start_of_move(end, first, pace))
+      or (moves == first and first > 0 and @elapsed < start_of_move(first, first, pace))
   }
 
   @routine_timeline().cue(@elapsed)
@@ -150,17 +211,34 @@ pub fn Game.tick(edit self, milliseconds: Int) {
   // The game keeps real time, unless a frame is late.
   claim if @phase == old @phase { @elapsed == old @elapsed + milliseconds.clamp(0, 250) }
 
-  // The question does come, within half a second of the last move.
+  // The question does come, within half a second of the move before it.
   claim if @phase == :watching {
-    @elapsed < start_of_move(@routine.moves.size, courses[@round].pace) + 500
+    @elapsed < start_of_move(@next_question(), @last_question(), courses[@round].pace) + 500
   }
 
   @elapsed += milliseconds.clamp(0, longest_frame)
   match @phase {
-    :watching if @elapsed >= @routine_timeline().length() => (@phase, @elapsed) = (:guessing, 0)
+    :watching if @elapsed >= @routine_timeline().length() => {
+      @phase = if @next_question() < @routine.moves.size { :stopped } else { :guessing }
+      @elapsed = 0
+    }
     :counting(_) if @elapsed >= timing.of_count(@routine.count()).length() => @finish_count()
     else => {}
   }
+}
+
+pub fn Game.answer(edit self, strands: Strands) {
+  // A stop takes the first guess that it's given, and any more are ignored.
+  claim if old @phase == :stopped {
+    @phase == :watching
+      and @answers == old @answers + [Answer { moves: old @next_question(), guess: strands }]
+  } else {
+    identical(self, old self)
+  }
+
+  if @phase != :stopped { return }
+  @answers.push(Answer { moves: @next_question(), guess: strands })
+  (@phase, @elapsed) = (:watching, 0)
 }
 
 pub fn Game.guess(edit self, strands: Strands) {
@@ -180,7 +258,7 @@ pub fn Game.finish_count(edit self) {
 
   :counting(guess) = @phase else return
   if not @has_settled() { return }
-  @served.push(Bowl { routine: @routine, guess })
+  @served.push(Bowl { routine: @routine, guess, is_lesson: @is_lesson, answers: @answers })
   (@phase, @elapsed) = (:reviewing, 0)
 }
 
@@ -199,5 +277,6 @@ pub fn Game.go_on(edit self) {
   @special = @coming_special()
   @round += 1
   @routine = courses[@round].cook(@special, edit @rng)
+  @answers.clear()
   (@phase, @elapsed) = (:watching, 0)
 }

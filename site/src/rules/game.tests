@@ -1,4 +1,6 @@
 import ./intuition { felt_counts }
+import ./routine { scripted }
+import ./samples { with_a_late_toss, with_a_slow_start, with_a_toss, with_cuts, with_thirds }
 
 fn pass(edit game: Game, seconds: Int) {
   for _ in 0..seconds * 4 { game.tick(250) }
@@ -72,4 +74,85 @@ test "any seven guesses play out to a bill that can be graphed" (seed: u32, gues
     expect 4 <= bowl.routine.moves.size <= 30
     expect felt_counts(bowl).last() == Int(bowl.guess)
   }
+}
+
+fn starting_with(routine: Routine, is_lesson: Bool) -> Game {
+  Game { rng: random.new(1), is_lesson, routine }
+}
+
+// Plays as far as the final question, and returns the moves that a stop came after.
+fn answer_each_stop(edit game: Game, guess: Strands) -> List<Int> {
+  var stops = List<Int>()
+  loop {
+    pass(edit game, 30)
+    if game.phase == :guessing { return stops }
+    stops.push(game.next_question())
+    game.answer(guess)
+  }
+}
+
+fn stops_in(routine: Routine, is_lesson: Bool = true) -> List<Int> {
+  var game = starting_with(routine, is_lesson)
+  answer_each_stop(edit game, 10)
+}
+
+test "a lesson stops after every fifth move, unless it's the last or leaves under 5 strands" {
+  for bowl in [with_cuts(5), with_a_toss(5), with_a_late_toss(5)] {
+    expect stops_in(bowl.routine) == [5]
+  }
+
+  expect stops_in(with_thirds(5).routine) == []
+  expect stops_in(with_a_slow_start(5).routine) == [10]
+  expect stops_in(scripted(4, [:toss, :fold, :fold, :join, :toss, :fold])) == [5]  // Just 5.
+}
+
+test "a routine of 30 moves has five stops in a lesson, and none in an ordinary game" {
+  routine = scripted(5, List.filled_by(30, i => [Move.fold, Move.toss, Move.cut][i % 3]))
+  expect routine.moves.size == 30
+  expect stops_in(routine) == [5, 10, 15, 20, 25]
+  expect stops_in(routine, is_lesson: false) == []
+}
+
+test "a stop waits for one answer, and a second later the next move gets its whole time" {
+  var game = starting_with(with_cuts(5).routine, true)
+  game.answer(7)
+  pass(edit game, 70)
+  game.guess(8)
+  expect game.phase == :stopped and game.answers.is_empty()
+  game.answer(90)
+  game.answer(9)
+  expect game.answers == [Answer { moves: 5, guess: 90 }]
+  for _ in 0..1000 {
+    expect game.routine_cue() == :pause(5)
+    game.tick(1)
+  }
+
+  for _ in 0..900 {
+    expect game.routine_cue() is :step(5, _)
+    game.tick(1)
+  }
+
+  expect game.routine_cue() == :pause(6) and game.served.is_empty()
+}
+
+test "a lesson shows each move once and in order, however late its frames are" (
+  seed: u32,
+  frames: [u16; 5],
+  guesses: [Strands; 7],
+) {
+  var game = Game(seed, is_lesson: true), frame = 0
+  for guess in guesses {
+    var shown = List<Int>()
+    while game.phase != :guessing {
+      if game.phase == :stopped { game.answer(guesses[frame % 7]) }
+      if game.routine_cue() is :step(index, _) and shown.last() != index { shown.push(index) }
+      game.tick(if frame % 6 == 5 { 100 } else { frames[frame % 6] })
+      frame += 1
+    }
+
+    expect shown == List.filled_by(game.routine.moves.size, index => index)
+    serve(edit game, guess)
+  }
+
+  expect game.phase == :finished and game.served.map(bowl => bowl.guess) == guesses
 }
