@@ -33,7 +33,8 @@ view Page() {
 view Panel() {
   match session.phase {
     :watching => <Watching/>
-    :stopped | :guessing => <Guessing/>
+    :stopped => <Guessing is_final={false}/>
+    :guessing => <Guessing is_final={true}/>
     :counting(guess) => <Counting guess={guess}/>
     :reviewing => if session.served.last() is some(bowl) { <Review bowl={bowl}/> }
     :finished => <Bill bowls={session.served} score={session.score}/>

@@ -3,8 +3,15 @@ import test_tabs { BrowserTab, css, open_tab, wait }
 import ./rules/scale { stops }
 
 // The moves that were called out, and the strands in hand and on the tray before the first and
-// after each. `move_time` is the milliseconds that all the moves took, to within a frame.
-pub data Seen { moves: List<Text>, counts: List<Int>, trays: List<Int> = [0], move_time: Int = 0 }
+// after each. `move_time` is the milliseconds that all the moves took, to within a frame. In a
+// lesson, `answers` has the moves that had been made by each stop, and the guess that was given.
+pub data Seen {
+  moves: List<Text>,
+  counts: List<Int>,
+  trays: List<Int> = [0],
+  move_time: Int = 0,
+  answers: List<(Int, Int)> = [],
+}
 
 pub fn Seen.count(self) -> Int { @counts[@counts.size - 1] }
 
@@ -12,34 +19,58 @@ pub fn Seen.count(self) -> Int { @counts[@counts.size - 1] }
 pub const screens = [(320, 568), (375, 667), (667, 331), (844, 340), (730, 900), (1280, 800)]
 
 // A small window and a low frame rate keep a whole game quick to draw.
-pub fn start_game() -> BrowserTab {
+pub fn start_game(button: Str = "Start cooking") -> BrowserTab {
   tab = open_tab("/")
   tab.resize(390, 700)
   tab.set_frame_rate(4)
-  tab.click("Start cooking")
+  tab.click(button)
   tab
 }
 
-// Follows a routine from its opening to its end, and does the arithmetic.
+pub fn start_lesson() -> BrowserTab { start_game(button: "Take a lesson") }
+
+// Follows a routine from its opening to its first question, and does the arithmetic.
 pub fn watch(tab: BrowserTab) -> Seen {
   watch_closely(tab, 250, _ => {})
 }
 
 // Also calls `look` with what's been seen so far, every `glance` milliseconds of every move.
 pub fn watch_closely(tab: BrowserTab, glance: Int, look: fn(Seen)) -> Seen {
-  var last_call = tab.texts(css(".figure"))[0]
-  start = last_call.words().list()[2].to_int() else panic("no opening in {last_call}")
+  opening = tab.texts(css(".figure"))[0]
+  start = opening.words().list()[2].to_int() else panic("no opening in {opening}")
   var seen = Seen { moves: [], counts: [start] }
+  seen.watch_on(tab, glance, look)
+  seen
+}
+
+// Follows the moves as far as the next question.
+pub fn Seen.watch_on(edit self, tab: BrowserTab, glance: Int, look: fn(Seen)) {
+  waiting = tab.texts(css(".figure"))[0]
+  var last_call = waiting
   loop {
     wait(Duration.from_ms(glance))
     call = tab.texts(css(".figure"))[0]
-    if call == "?" { return seen }
-    if (call == last_call and seen.moves.is_empty()) or call == "Done!" { continue }
-    if call != last_call { seen.follow(call) }
+    if call == "?" { return }
+    if call == waiting or call is "Hold on…" | "Done!" { continue }
+    if call != last_call { @follow(call) }
     last_call = call
-    seen.move_time += glance
-    look(seen)
+    @move_time += glance
+    look(self)
   }
+}
+
+// Follows a lesson's routine to its final question. `choose` gives the slider's position at a stop.
+pub fn watch_lesson(tab: BrowserTab, choose: fn(Seen) -> Int) -> Seen {
+  var seen = watch(tab)
+  while tab.is_visible("How many so far?") {
+    position = choose(seen)
+    tab.type("Your guess", "{position}")
+    tab.click("Carry on")
+    seen.answers.push((seen.moves.size, stops[position]))
+    seen.watch_on(tab, 250, _ => {})
+  }
+
+  seen
 }
 
 fn Seen.follow(edit self, call: Str) {

@@ -2,7 +2,6 @@
 import storage
 import ./demo
 import ./rules/game { Game }
-import ./rules/menu { courses }
 import ./rules/routine { Strands }
 
 pub var current = Game(0)
@@ -12,20 +11,25 @@ var demo_time = 0
 pub live demo_cue = demo.cue(@demo_time)
 
 // The game changes on every frame, so the panels follow just these parts of it.
+pub live is_lesson = @current.is_lesson
 pub live phase = @current.phase
 pub live round = @current.round
 pub live served = @current.served
+pub live last_answer = @current.answers.last()?.guess
 pub live counted = @current.counted()
 pub live score = @current.score()
+live score_to_keep = @current.score_to_keep()
 
 live saved_best = storage.slot("best-score", 0)
 pub live best_score = @saved_best.value
 
-pub fn begin() {
+pub fn begin(as_lesson: Bool = false) {
   if @has_begun and not @current.has_settled() { return }
-  @current = Game(Random.below(1 << 48))
+  @current = Game(Random.below(1 << 48), is_lesson: as_lesson)
   @has_begun = true
 }
+
+pub fn answer(strands: Strands) { @current.answer(strands) }
 
 pub fn guess(strands: Strands) { @current.guess(strands) }
 
@@ -33,11 +37,11 @@ pub fn skip_count() { @current.finish_count() }
 
 pub fn go_on() { @current.go_on() }
 
-// The score is final once the last bowl is served, whether or not the player stays for the bill.
+// The score is kept as soon as it's final, whether or not the player stays for the bill.
 task keep_best_score {
-  run while @served.size == courses.size
+  restart on @score_to_keep
 
-  final_score = @score
+  final_score = @score_to_keep else return
   @saved_best.change(best => best = max(best, final_score))
 }
 

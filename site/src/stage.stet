@@ -20,7 +20,7 @@ live description = match session.phase {
 
 // In a short window, reaching the slider or a button scrolls the picture out of sight.
 task show_each_picture {
-  run while session.has_begun and session.phase != :guessing
+  run while session.has_begun and session.phase is not :stopped | :guessing
   restart on session.phase
 
   Window.scroll_into_view("stage")

@@ -9,7 +9,8 @@ pub view Bill(bowls: [Bowl], score: Int) {
   live total = "{score} of {bowls.size * full_points}"
 
   fn copy_result() {
-    text = "How Many Noodles Now: {@total}, {wording.rank(score)}\n"
+    kind = if session.is_lesson { " (lesson)" } else { "" }
+    text = "How Many Noodles Now{kind}: {@total}, {wording.rank(score)}\n"
       + bowls.map(bowl => "🍜{bowl.points()}").join(" ")
     is_copied = await Clipboard.write(text)
     toasts.show(if is_copied { "Copied your result." } else { "This browser wouldn't copy it." })
@@ -21,10 +22,15 @@ pub view Bill(bowls: [Bowl], score: Int) {
       <div class="words" id="bill" tabindex="-1" autofocus>
         <h2><span class="truth">"{@total}. "</span>"{wording.rank(score)}."</h2>
         <p>{wording.leaning(bowls)}</p>
-        <p class="muted">"Your best game is {session.best_score}."</p>
+        if session.is_lesson {
+          <p class="muted">"Lessons don't count toward your best game."</p>
+        } else {
+          <p class="muted">"Your best game is {session.best_score}."</p>
+        }
       </div>
       <div class="buttons">
         <button class="primary" on.click={session.begin()}>"Play again"</button>
+        <button on.click={session.begin(as_lesson: true)}>"Take a lesson"</button>
         <button on.click={await copy_result()}>"Copy result"</button>
       </div>
     </div>
@@ -40,7 +46,7 @@ view Troubles(bowls: [Bowl]) {
   live full_bar = max(trouble.trouble(bowls, @moves[0]).doublings(), 3.0)
 
   <div class="troubles">
-    <h3>"Average miss on bowls with each move"</h3>
+    <h3>"Average miss on {if session.is_lesson { "stretches" } else { "bowls" }} with each move"</h3>
     <ol>
       for move in @moves {
         average = trouble.trouble(bowls, move)

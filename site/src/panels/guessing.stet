@@ -6,23 +6,32 @@ const marks = [
   (1_000_000, "1M"), (10_000_000, "10M"),
 ]
 
-pub view Guessing() {
+pub view Guessing(is_final: Bool) {
   // The slider starts at the bottom every time, where it suggests no answer.
   var stop = 0
   var has_moved = false
   live strands = stops[@stop]
 
   fn lock_in() {
-    if @has_moved { session.guess(@strands) }
+    if not @has_moved { return }
+    if is_final { session.guess(@strands) } else { session.answer(@strands) }
   }
 
   <div class="panel">
     <div class="spread">
-      <div class="words">
-        <h2>"How many noodles now?"</h2>
-        <p class="muted">
-          "Only those in hand count. Guess double or half, and you get 50 of 100 points."
-        </p>
+      <div class="words" id="question">
+        if is_final {
+          <h2>"How many noodles now?"</h2>
+          <p class="muted">
+            "Only those in hand count. Guess double or half, and you get 50 of 100 points."
+          </p>
+        } else {
+          <h2>"How many so far?"</h2>
+          <p class="muted">"Only those in hand count. This guess isn't scored."</p>
+        }
+        if session.last_answer is some(said) {
+          <p class="gut reminder">"Last time you said {said.with_commas()}."</p>
+        }
       </div>
       <p class="reading">
         <span class="figure gut">
@@ -38,6 +47,7 @@ pub view Guessing() {
         <input
           type="range"
           aria-label="Your guess"
+          aria-describedby="question"
           aria-valuetext="{@strands.with_commas()} strands"
           min="0"
           max={stops.size - 1}
@@ -52,7 +62,9 @@ pub view Guessing() {
           }
         </div>
       </div>
-      <button class="primary" disabled={not @has_moved} on.click={lock_in()}>"Count them"</button>
+      <button class="primary" disabled={not @has_moved} on.click={lock_in()}>
+        if is_final { "Count them" } else { "Carry on" }
+      </button>
     </div>
   </div>
 }

@@ -5,9 +5,9 @@ import ../sound
 pub view Welcome() {
   live showing: Int? = if session.demo_cue is :step(index, _) { index } else { none }
 
-  fn start() {
+  fn start(as_lesson: Bool) {
     sound.unlock()
-    session.begin()
+    session.begin(as_lesson: as_lesson)
   }
 
   <div class="panel">
@@ -16,7 +16,10 @@ pub view Welcome() {
         <h2>"Can your gut keep up with the cook?"</h2>
         <p class="muted">"Five moves, too fast for arithmetic. Watch, then guess the strands."</p>
       </div>
-      <button class="primary" autofocus on.click={start()}>"Start cooking"</button>
+      <div class="buttons">
+        <button class="primary" autofocus on.click={start(false)}>"Start cooking"</button>
+        <button on.click={start(true)}>"Take a lesson"</button>
+      </div>
     </div>
     <ul class="moves" aria-label="The moves">
       for index, move in demo.lesson.moves key index {

@@ -160,6 +160,13 @@ pub fn Game.score(self) -> Int {
   @served.sum(bowl => Int(bowl.points()))
 }
 
+// The score that counts toward the best game. It's final once the last bowl is served.
+pub fn Game.score_to_keep(self) -> Int? {
+  claim if @is_lesson or @served.size < 7 { result is none } else { result == @score() }
+
+  if @is_lesson or @served.size < courses.size { none } else { @score() }
+}
+
 pub fn Game.has_settled(self) -> Bool { @elapsed >= settling_time }
 
 pub fn Game.is_last_round(self) -> Bool { @round == courses.size - 1 }
