@@ -116,6 +116,14 @@ pub fn play_bowl(tab: BrowserTab, position: Int) -> Seen {
   seen
 }
 
+// Plays one of a lesson's bowls as far as its review. There's a guess for each question.
+pub fn play_lesson_bowl(tab: BrowserTab, guesses: [Int]) -> Seen {
+  seen = watch_lesson(tab, so_far => position_of(guesses[so_far.answers.size]))
+  [last] = guesses[seen.answers.size..] else panic("there were {seen.answers.size} stops")
+  guess_and_skip(tab, position_of(last))
+  seen
+}
+
 pub fn guess_and_skip(tab: BrowserTab, position: Int) {
   guess(tab, position)
   wait(750ms)

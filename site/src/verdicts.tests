@@ -1,7 +1,8 @@
 // What the reviews and the bill tell a player about how they played.
 import test_tabs { BrowserTab, css }
 import ./player {
-  Seen, expected_trouble, guess_and_skip, play_bowl, position_of, screens, start_game, watch,
+  Seen, expected_points, expected_trouble, guess_and_skip, play_bowl, play_lesson_bowl, position_of,
+  screens, start_game, start_lesson, watch, watch_lesson,
 }
 import ./rules/scale { stops }
 
@@ -89,4 +90,65 @@ test "each review names the move with the largest misses so far, and says that i
   }
 
   expect named.join(" ") == specials.join(" ")
+}
+
+test "a lesson's reviews name the worst stretch, and its special comes from the stretches" {
+  set_time_limit(5m)
+  tab = start_lesson()
+  _ = play_lesson_bowl(tab, [90, 100])
+  expect tab.texts(css("#verdict > *")) == [
+    "192 noodles. You guessed 100.",
+    "That's 1.9× too low, for 52 points. You slipped most on move 6. "
+      + "The noodles went from 96 to 192, and your gut from 90 to 100.",
+  ]
+
+  tab.click("Next bowl")
+  _ = play_lesson_bowl(tab, [300, 1700])
+  expect tab.texts(css(".miss")) == ["That's spot on, for 100 points. No stretch tripped you up."]
+
+  // The tosses are in moves 1 to 5, and the join is move 8.
+  tab.click("Next bowl")
+  expect play_lesson_bowl(tab, [6, 18, 1200]).moves[7] == "Join"
+  expect tab.texts(css(".miss")) == [
+    "That's spot on, for 100 points. You slipped most on moves 6 to 10. "
+      + "The noodles went from 6 to 144, and your gut from 6 to 18.",
+  ]
+
+  expect tab.has_text(css(".coming"), "you've slipped on joins.")
+  tab.click("Next bowl")
+  expect tab.is_visible("Bowl 4 of 7, with extra joins")
+}
+
+// The geometric mean of the stretches' misses, from what was seen of a lesson's bowls.
+fn lesson_trouble(bowls: [(Seen, Int)], move: Str) -> F64 {
+  var doublings = List<F64>()
+  for (seen, last_guess) in bowls {
+    guesses = [(0, seen.counts[0])] + seen.answers + [(seen.moves.size, last_guess)]
+    for i in 1..guesses.size {
+      ((from, before), (to, after)) = (guesses[i - 1], guesses[i])
+      (felt, real) = (after * seen.counts[from], seen.counts[to] * before)
+      is_fine = expected_points(felt, real) == 100 or expected_points(after, seen.counts[to]) == 100
+      miss = if is_fine { 0.0 } else { (F64(felt) / F64(real)).log2().abs() }
+      doublings.grow_by(seen.moves[from..to].count(made => made == move), miss)
+    }
+  }
+
+  (doublings.sum() / F64(max(doublings.size, 1))).exp2()
+}
+
+test "a lesson's bill lists the moves by the misses on their stretches" {
+  set_time_limit(5m)
+  tab = start_lesson()
+  var bowls = List<(Seen, Int)>()
+  for round in 1..=7 {
+    seen = watch_lesson(tab, so_far => position_of(so_far.count() * (1 + so_far.moves.size % 3)))
+    position = position_of(seen.count() / round)
+    guess_and_skip(tab, position)
+    bowls.push((seen, stops[position]))
+    tab.click(if round < 7 { "Next bowl" } else { "See the bill" })
+  }
+
+  moves = every_move.sorted_by(move => -lesson_trouble(bowls, move))
+  expect tab.texts(css(".troubles li"))
+    == moves.map(move => "{move} {lesson_trouble(bowls, move).to_fixed(1)}× off")
 }

@@ -17,7 +17,11 @@ pub view Review(bowl: Bowl) {
       <p class="miss">
         "That's {wording.miss(bowl.guess, bowl.routine.count())}, for "
         <b>{bowl.points().with_noun("point", "points")}</b>
-        ". It's as if each ×2 felt like ×{felt_doubling(bowl).to_fixed(2)}."
+        if bowl.is_lesson {
+          ". {wording.worst_slip(bowl)}"
+        } else {
+          ". It's as if each ×2 felt like ×{felt_doubling(bowl).to_fixed(2)}."
+        }
       </p>
       if @coming_special is some(special) {
         <p class="muted coming">

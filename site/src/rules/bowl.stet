@@ -34,15 +34,6 @@ fn Bowl.checkpoint(self, number: Int) -> Checkpoint {
   Checkpoint { moves: answer.moves, held: @routine.stages[answer.moves].held, guess: answer.guess }
 }
 
-fn Bowl.stretch(self, number: Int) -> Stretch {
-  Stretch { from: @checkpoint(number), to: @checkpoint(number + 1) }
-}
-
-// An ordinary bowl is all one stretch.
-pub fn Bowl.stretches(self) -> List<Stretch> {
-  List.filled_by(@answers.size + 1, number => @stretch(number))
-}
-
 spec fn is_a_guess(point: Checkpoint, bowl: Bowl) -> Bool {
   point.held == bowl.routine.stages[point.moves].held
     and if point.moves == 0 {
@@ -54,7 +45,7 @@ spec fn is_a_guess(point: Checkpoint, bowl: Bowl) -> Bool {
     }
 }
 
-// The stretch that has `routine.moves[index]`.
+// The stretch that has `routine.moves[index]`. An ordinary bowl is all one stretch.
 pub fn Bowl.stretch_at(self, index: Int) -> Stretch {
   require 0 <= index < @routine.moves.size
 
@@ -63,5 +54,30 @@ pub fn Bowl.stretch_at(self, index: Int) -> Stretch {
   claim is_a_guess(result.from, self) and is_a_guess(result.to, self)
   claim every answer in @answers { not (result.from.moves < answer.moves < result.to.moves) }
 
-  @stretch(@answers.find_where(answer => answer.moves > index) else @answers.size)
+  number = @answers.find_where(answer => answer.moves > index) else @answers.size
+  Stretch { from: @checkpoint(number), to: @checkpoint(number + 1) }
+}
+
+// The stretch with the largest miss, and the earliest on a tie. It's none if every miss is 1.
+pub fn Bowl.worst_slip(self) -> Stretch? {
+  claim (result is none) == every i in 0..@routine.moves.size { not @stretch_at(i).is_a_slip() }
+  claim if result is some(worst) {
+    worst.is_a_slip() and any found in 0..@routine.moves.size {
+      worst == @stretch_at(found)
+        and every i in 0..found { not @stretch_at(i).miss().is_at_least(1, worst.miss()) }
+    }
+  }
+
+  claim if result is some(worst) {
+    every i in 0..@routine.moves.size { worst.miss().is_at_least(1, @stretch_at(i).miss()) }
+  }
+
+  if @routine.moves.is_empty() { return none }
+  var found = 0
+  for index in 1..@routine.moves.size {
+    if @stretch_at(index).miss().exceeds(@stretch_at(found).miss()) { found = index }
+  }
+
+  worst = @stretch_at(found)
+  if worst.steps() > 0 { worst } else { none }
 }

@@ -1,8 +1,17 @@
 import ./miss { doubling }
 import ./samples { taught, with_a_late_toss, with_a_slow_start, with_a_toss, with_cuts }
 
+fn stretches(bowl: Bowl) -> List<Stretch> {
+  var found = List<Stretch>()
+  for index in 0..bowl.routine.moves.size {
+    if found.last() != bowl.stretch_at(index) { found.push(bowl.stretch_at(index)) }
+  }
+
+  found
+}
+
 fn misses(bowl: Bowl) -> List<Text> {
-  bowl.stretches().map(stretch => (F64(stretch.steps()) / F64(doubling)).exp2().to_fixed(2))
+  stretches(bowl).map(stretch => (F64(stretch.steps()) / F64(doubling)).exp2().to_fixed(2))
 }
 
 test "a slip is blamed where it was made, whatever the bowl scores" {
@@ -33,7 +42,7 @@ test "being out by the same factor on the other side is a slip" {
 test "a stretch runs on past a fifth move that had no stop" {
   answers = [Answer { moves: 10, guess: 96 }]
   bowl = Bowl { ..with_a_slow_start(1152), is_lesson: true, answers }
-  expect bowl.stretches().map(stretch => (stretch.from.moves + 1, stretch.to.moves))
+  expect stretches(bowl).map(stretch => (stretch.from.moves + 1, stretch.to.moves))
     == [(1, 10), (11, 12)]
   expect misses(bowl) == ["2.00", "1.00"]
 }

@@ -20,6 +20,13 @@ pub spec fn Miss.is_at_least(self, factor: Int, other: Miss) -> Bool {
     >= factor * max(other.guess, other.truth) * min(@guess, @truth)
 }
 
+pub fn Miss.exceeds(self, other: Miss) -> Bool {
+  claim result == not other.is_at_least(1, self)
+
+  i128(max(@guess, @truth)) * min(other.guess, other.truth)
+    > i128(max(other.guess, other.truth)) * min(@guess, @truth)
+}
+
 // A guess that's near enough for full points has a miss of 1, which is no steps.
 pub fn Miss.steps(self) -> Int {
   claim result >= 0

@@ -2,6 +2,7 @@
 import ./bowl { Bowl }
 import ./routine { Strands }
 import ./scoring { full_points, points }
+import ./stretch { Stretch }
 import ./trouble { Trouble }
 
 pub fn miss(guess: Strands, truth: Strands) -> Text {
@@ -41,4 +42,13 @@ pub fn leaning(bowls: [Bowl]) -> Text {
 
   side = if typical.guess < typical.routine.count() { "behind" } else { "ahead of" }
   "On a typical bowl, your gut ran {factor(ratio)}× {side} the noodles."
+}
+
+pub fn worst_slip(bowl: Bowl) -> Text {
+  Stretch { from, to } = bowl.worst_slip() else return "No stretch tripped you up."
+  first = from.moves + 1
+  moves = if first == to.moves { "move {first}" } else { "moves {first} to {to.moves}" }
+  "You slipped most on {moves}. "
+    + "The noodles went from {from.held.with_commas()} to {to.held.with_commas()}, "
+    + "and your gut from {from.guess.with_commas()} to {to.guess.with_commas()}."
 }

@@ -1,4 +1,4 @@
-import ./samples { with_a_toss, with_cuts, with_thirds }
+import ./samples { taught, with_a_toss, with_cuts, with_thirds }
 import ./trouble { ranked, trouble }
 
 expect miss(50, 100) == "2.0× too low" and miss(200, 100) == "2.0× too high"
@@ -56,4 +56,34 @@ test "the bill reports a lean just when most bowls had it, by the factor that mo
   }
 
   expect leaning(bowls).cut_text("your gut ").1 == expected
+}
+
+test "a lesson's review names the stretch with the largest miss, whatever the bowl scores" {
+  expect worst_slip(taught([10], with_a_toss(each(50, 200))))
+    == "You slipped most on moves 1 to 5. The noodles went from 5 to 40, and your gut from 5 to 10."
+  expect worst_slip(taught([40], with_a_toss(25)))
+    == "You slipped most on moves 6 to 8. The noodles went from 40 to 200, and your gut from 40 to 25."
+  expect worst_slip(taught([90], with_cuts(100)))
+    == "You slipped most on move 6. The noodles went from 96 to 192, and your gut from 90 to 100."
+  expect worst_slip(taught([], with_thirds(3000)))
+    == "You slipped most on moves 1 to 5. The noodles went from 4 to 288, and your gut from 4 to 3,000."
+}
+
+expect worst_slip(taught([37], with_a_toss(220))) == "No stretch tripped you up."
+
+test "a tie goes to the earlier stretch, but a miss that's larger by a hair is no tie" {
+  expect worst_slip(taught([24], with_cuts(12))).contains("moves 1 to 5.")
+  expect worst_slip(taught([24], with_cuts(768))).contains("move 6.")
+  expect worst_slip(taught([20_000], with_a_toss(200))).contains("moves 1 to 5.")
+  bowl = Bowl {
+    routine: routine.scripted(4, List.filled(10, routine.Move.thirds)),
+    guess: 8_503_056,
+  }
+
+  expect worst_slip(taught([5832], bowl)).contains("moves 1 to 5.")
+  expect worst_slip(taught([5832], Bowl { ..bowl, guess: 8_503_057 })).contains("moves 6 to 10.")
+}
+
+test "a lesson's typical bowl goes by the final guesses" {
+  expect leaning([taught([4000], with_a_toss(50))]).contains("4.0× behind")
 }
