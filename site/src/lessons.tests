@@ -1,7 +1,11 @@
-// A lesson's stops, points and bill.
+// A lesson's stops, points, review and bill.
 import test_tabs { BrowserTab, css, open_tab, wait }
+import ./art/geometry { at }
 import ./audience { Audience }
-import ./player { Seen, guess_and_skip, position_of, start_lesson, ten, watch, watch_lesson }
+import ./pixels { color_at, graph_point, is_gold, is_teal }
+import ./player {
+  Seen, guess_and_skip, play_lesson_bowl, position_of, start_lesson, ten, watch, watch_lesson,
+}
 import ./spectator { Memory, Spectator, words }
 
 with test_tabs
@@ -153,4 +157,39 @@ test "clicking and typing at random breaks nothing in a lesson" {
   _ = watch(tab)
   tab.run_random_steps(40)
   expect tab.is_visible("Sound")
+}
+
+test "a lesson's working gives the gut's line, and marks the player's own guesses" {
+  set_time_limit(3m)
+  tab = start_lesson()
+  _ = play_lesson_bowl(tab, [24, 12])
+  tab.click("Move by move")
+  expect tab.texts(css("tbody tr > :nth-child(2)")) == ["3", "6", "12", "24", "48", "96", "192"]
+  expect tab.texts(css("tbody tr > :nth-child(4)")) == ["3", "5", "7", "10", "16", "★ 24", "★ 12"]
+  expect tab.has_text(css("dialog p"), "★ marks your own guesses. The rest are filled in as if")
+}
+
+test "a lesson's graph passes through each guess, with a larger dot that hides nothing" {
+  set_time_limit(3m)
+  tab = start_lesson()
+  counts = play_lesson_bowl(tab, [100, 20]).counts
+  tab.resize(800, 1000)
+  felt = [3, 6, 12, 25, 50, 100, 20]
+  for is_logarithmic in [false, true] {
+    wait(2s)
+    for column in 0..7 {
+      [truth, gut] = [counts[column], felt[column]].map(count => {
+        height = if is_logarithmic { F64(count).log10() / 3.0 } else { F64(count) / 200.0 }
+        graph_point(tab, column, 7, height)
+      }) else panic("there are two")
+
+      expect is_teal(color_at(tab, gut))
+      expect is_teal(color_at(tab, gut.minus(at(0.0, 7.0)))) == (column >= 5)
+
+      // The guess of 100 is nearly on top of the count of 96, whose dot still shows.
+      if column >= 5 { expect is_gold(color_at(tab, truth.plus(at(0.0, 3.5)))) }
+    }
+
+    tab.click("Log scale")
+  }
 }

@@ -18,13 +18,20 @@ pub fn draw(pen: Pen, frame: Frame, bowl: Bowl, is_logarithmic: Bool, progress: 
   gut = trail(graph, intuition.felt_counts(bowl), ease(progress))
   gap_color = if bowl.guess < routine.count() { ink.gold } else { ink.teal }
   faded(pen, 0.16, () => shape(pen, truth + gut.reversed(), gap_color))
+
+  // These go under both lines, so that a good guess doesn't hide the count.
+  for stage in intuition.marked_stages(bowl) {
+    if stage < gut.size - 1 or progress >= 1.0 { disc(pen, gut[stage], 8.5, ink.teal) }
+  }
+
   draw_trail(pen, truth, 5.0, ink.gold)
   draw_trail(pen, gut, 2.5, ink.teal)
   if progress >= 1.0 { label_ends(pen, graph, bowl) }
   ink.key(pen, "The noodles", at(12.0, 10.0), ink.gold)
 
   // On a phone, the longer words would reach the figures.
-  gut_key = if frame.width < 440.0 { "Your gut" } else { "Your gut, from your guess" }
+  source = if bowl.answers.is_empty() { "guess" } else { "guesses" }
+  gut_key = if frame.width < 440.0 { "Your gut" } else { "Your gut, from your {source}" }
   ink.key(pen, gut_key, at(12.0, 36.0), ink.teal)
 }
 

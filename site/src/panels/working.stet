@@ -3,9 +3,9 @@ import fields
 import extra/data_table
 import widgets/dialog
 import ../rules/bowl { Bowl }
-import ../rules/intuition { felt_counts }
+import ../rules/intuition { felt_counts, marked_stages }
 
-data Step { move: Text, held: Text, aside: Text, felt: Text }
+data Step { move: Text, held: Text, aside: Text, felt: Text, is_guess: Bool }
 Step is fields.Fields
 
 fn steps(bowl: Bowl) -> List<Step> {
@@ -15,6 +15,7 @@ fn steps(bowl: Bowl) -> List<Step> {
     held: bowl.routine.stages[index].held.with_commas(),
     aside: bowl.routine.stages[index].aside.with_commas(),
     felt: felt[index].with_commas(),
+    is_guess: marked_stages(bowl).has(index),
   })
 }
 
@@ -33,9 +34,22 @@ pub view Working(bowl: Bowl, on.close) {
   <dialog.Dialog aria-label="Move by move" on.close={on.close()}>
     <div class="panel">
       <h2>"Move by move"</h2>
-      <data_table.Table table={@rows} label="Moves" cards={false} style.max-height="55dvh"/>
+      <data_table.Table table={@rows} label="Moves" cards={false} style.max-height="55dvh">
+        view cell(step, field) {
+          if field == "felt" and step.is_guess {
+            <b class="gut"><span role="img" aria-label="Your guess:">"★"</span>" {step.felt}"</b>
+          } else {
+            {@rows.cell_text(step, field)}
+          }
+        }
+      </data_table.Table>
       <p class="muted">
-        "Your gut's counts are worked back from your guess, as if you misjudged every move alike."
+        if bowl.is_lesson {
+          "★ marks your own guesses. The rest are filled in as if, from one guess to the next, "
+          "your gut divided by the count changed by the same factor at each move."
+        } else {
+          "Your gut's counts are worked back from your guess, as if you misjudged every move alike."
+        }
       </p>
       <button autofocus on.click={on.close()}>"Close"</button>
     </div>
