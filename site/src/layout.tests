@@ -4,7 +4,10 @@ import ./art/geometry { Area, at }
 import ./art/ink { gold, teal }
 import ./audience { Audience, Stroke }
 import ./pixels { graph_point }
-import ./player { guess, play_bowl, position_of, screens, sign_of, start_game, thousand, watch }
+import ./player {
+  guess, guess_and_skip, play_bowl, position_of, screens, sign_of, start_game, start_lesson,
+  thousand, watch, watch_lesson,
+}
 import ./rules/scale { stops }
 import ./spectator { Memory, Spectator, touches, words_in, words_under }
 
@@ -282,4 +285,89 @@ test "a graph's moves are labeled in one clear row, however many there are"
 
   expect sizes == [6, 7, 13, 7, 26, 30, 29]
   expect faults == []
+}
+
+test "the words and buttons fit at every point in a lesson, even with the longest guesses" {
+  set_time_limit(10m)
+  tab = start_lesson()
+  for round in 1..=7 {
+    _ = watch_lesson(tab, seen => {
+      if seen.answers.size == 1 and round == 3 { expect misfits(tab) == [] }
+      185
+    })
+
+    tab.type("Your guess", "185")
+    expect misfits(tab) == []
+    guess_and_skip(tab, 185)
+    expect misfits(tab) == []
+    tab.click("Move by move")
+    expect misfits(tab) == []
+    tab.resize(320, 568)
+    expect is_in_sight(tab, "Close", 568) and is_in_sight(tab, css("dialog h2"), 568)
+    tab.click("Close")
+    tab.click(if round < 7 { "Next bowl" } else { "See the bill" })
+  }
+
+  expect misfits(tab) == []
+}
+
+test "each stop's question is in sight, and so is the cook again after it, whatever the screen" {
+  set_time_limit(8m)
+  tab = start_lesson()
+  var hidden = List<Text>()
+  for (width, height) in screens.reversed() {
+    tab.resize(width, height)
+    var seen = watch(tab)
+    expect tab.is_visible("Carry on")
+    loop {
+      for sight in ["Your guess", css("#question"), css(".figure")] {
+        if not is_in_sight(tab, sight, height) { hidden.push("{sight} at {width}×{height}") }
+      }
+
+      if tab.is_visible("Count them") { break }
+      tab.type("Your guess", "{thousand}")
+      tab.click("Carry on")
+      seen.watch_on(tab, 250, _ => {
+        if not is_in_sight(tab, css("canvas"), height) {
+          hidden.push("the cook at {width}×{height}")
+        }
+      })
+    }
+
+    guess_and_skip(tab, thousand)
+    tab.click("Next bowl")
+  }
+
+  expect hidden == []
+}
+
+test "a lesson's graph hides nothing, wherever the guesses are"
+    with Audience, Memory = Spectator() {
+  set_time_limit(10m)
+  tab = start_lesson()
+  var hidden = List<Text>()
+  for round in 1..=7 {
+    // The guesses are on the count, at the top of the scale, or at its two ends in turn.
+    seen = watch_lesson(tab, so_far => match round % 3 {
+      1 => max(position_of(so_far.count()), 1)
+      2 => 185
+      else => [185, 1][so_far.answers.size % 2]
+    })
+
+    guess_and_skip(tab, [1, position_of(seen.count()), 185][round % 3])
+    wait(1s)
+    for _ in 0..2 {
+      hidden.append(on_each_screen(tab, () => {
+        faults = hidden_on_graph(tab)
+        expect Memory.strokes().count(dot => dot.width == 17.0) == seen.answers.size + 1
+        faults
+      }))
+
+      tab.click("Log scale")
+    }
+
+    tab.click(if round < 7 { "Next bowl" } else { "See the bill" })
+  }
+
+  expect hidden == []
 }

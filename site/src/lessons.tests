@@ -74,20 +74,18 @@ test "a lesson can be begun, and a stop answered, by touch or by mouse" {
 
 // What a question's panel should say, and no more, before the slider is moved.
 fn question(seen: Seen, is_final: Bool) -> List<Text> {
-  var lines: List<Text> = if is_final {
-    [
-      "How many noodles now?",
-      "Only those in hand count. Guess double or half, and you get 50 of 100 points.",
-    ]
+  (heading, worth) = if is_final {
+    ("How many noodles now?", "Guess double or half, and you get 50 of 100 points.")
   } else {
-    ["How many so far?", "Only those in hand count. This guess isn't scored."]
+    ("How many so far?", "This guess isn't scored.")
   }
 
+  var hint = "Only those in hand count. {worth}"
   if seen.answers.last() is some((_, said)) {
-    lines.push("Last time you said {said.with_commas()}.")
+    hint.add(" Last time you said {said.with_commas()}.")
   }
 
-  lines + ["?", "slide to guess"]
+  [heading, hint, "?", "slide to guess"]
 }
 
 // A position that scores 100 for this count, or else 0.

@@ -25,6 +25,8 @@ pub fn Axis.height_of(self, count: Int) -> F64 {
 }
 
 pub fn short(count: Int) -> Text {
+  // A lesson's gut can run far past the end of the scale, between two guesses.
+  if count >= 1_000_000_000 { return "{F64(count) / 1_000_000_000.0}B" }
   if count >= 1_000_000 { return "{F64(count) / 1_000_000.0}M" }
   if count >= 1000 { "{F64(count) / 1000.0}k" } else { "{count}" }
 }

@@ -3,6 +3,7 @@ import ../rules/routine { Strands }
 expect plain(192).ticks == [0, 50, 100, 150, 200] and plain(192).height_of(50) == 0.25
 expect plain(260).ticks == [0, 100, 200, 300] and plain(501).ticks == [0, 200, 400, 600]
 expect plain(1_400_000).ticks.map(short) == ["0", "500k", "1M", "1.5M"]
+expect tenfold(166_000_000).ticks[7..].map(short) == ["10M", "100M", "1B"]
 expect tenfold(1000).ticks == [1, 10, 100, 1000]
 expect tenfold(1001).height_of(100).is_near(0.5, 0.0001)
 

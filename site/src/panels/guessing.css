@@ -1,4 +1,5 @@
 .reading { display: flex; flex: none; flex-direction: row-reverse; gap: 0.75rem; align-items: baseline; }
+.reminder { white-space: nowrap; }
 .scale { --thumb: 30px; flex: 1; }
 
 input {

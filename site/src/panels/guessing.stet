@@ -20,18 +20,18 @@ pub view Guessing(is_final: Bool) {
   <div class="panel">
     <div class="spread">
       <div class="words" id="question">
-        if is_final {
-          <h2>"How many noodles now?"</h2>
-          <p class="muted">
-            "Only those in hand count. Guess double or half, and you get 50 of 100 points."
-          </p>
-        } else {
-          <h2>"How many so far?"</h2>
-          <p class="muted">"Only those in hand count. This guess isn't scored."</p>
-        }
-        if session.last_answer is some(said) {
-          <p class="gut reminder">"Last time you said {said.with_commas()}."</p>
-        }
+        <h2>if is_final { "How many noodles now?" } else { "How many so far?" }</h2>
+        <p class="muted">
+          "Only those in hand count. "
+          if is_final {
+            "Guess double or half, and you get 50 of 100 points."
+          } else {
+            "This guess isn't scored."
+          }
+          if session.last_answer is some(said) {
+            " " <span class="gut reminder">"Last time you said {said.with_commas()}."</span>
+          }
+        </p>
       </div>
       <p class="reading">
         <span class="figure gut">

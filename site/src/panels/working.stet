@@ -31,10 +31,13 @@ pub view Working(bowl: Bowl, on.close) {
   live one_page = data_table.Query { page_size: bowl.routine.stages.size }
   live rows = data_table.table(steps(bowl), step => step.move, @columns, query: @one_page)
 
+  // A lesson's note is longer, and Close should still fit a small phone.
+  live height = if bowl.is_lesson { 45 } else { 55 }
+
   <dialog.Dialog aria-label="Move by move" on.close={on.close()}>
     <div class="panel">
       <h2>"Move by move"</h2>
-      <data_table.Table table={@rows} label="Moves" cards={false} style.max-height="55dvh">
+      <data_table.Table table={@rows} label="Moves" cards={false} style.max-height="{@height}dvh">
         view cell(step, field) {
           if field == "felt" and step.is_guess {
             <b class="gut"><span role="img" aria-label="Your guess:">"★"</span>" {step.felt}"</b>
