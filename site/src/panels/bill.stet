@@ -46,7 +46,9 @@ view Troubles(bowls: [Bowl]) {
   live full_bar = max(trouble.trouble(bowls, @moves[0]).doublings(), 3.0)
 
   <div class="troubles">
-    <h3>"Average miss on {if session.is_lesson { "stretches" } else { "bowls" }} with each move"</h3>
+    <h3>
+      "Average miss on {if session.is_lesson { "stretches" } else { "bowls" }} with each move"
+    </h3>
     <ol>
       for move in @moves {
         average = trouble.trouble(bowls, move)

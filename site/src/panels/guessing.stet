@@ -20,7 +20,9 @@ pub view Guessing(is_final: Bool) {
   <div class="panel">
     <div class="spread">
       <div class="words" id="question">
-        <h2>if is_final { "How many noodles now?" } else { "How many so far?" }</h2>
+        <h2>
+          if is_final { "How many noodles now?" } else { "How many so far?" }
+        </h2>
         <p class="muted">
           "Only those in hand count. "
           if is_final {

@@ -1,4 +1,5 @@
 // A routine, what the player made of it, and the stretches from each guess to the next.
+import ./miss
 import ./routine { Routine, Strands }
 import ./scoring { Points }
 import ./stretch { Checkpoint, Stretch }
@@ -75,9 +76,28 @@ pub fn Bowl.worst_slip(self) -> Stretch? {
   if @routine.moves.is_empty() { return none }
   var found = 0
   for index in 1..@routine.moves.size {
-    if @stretch_at(index).miss().exceeds(@stretch_at(found).miss()) { found = index }
+    invariant 0 <= found < index
+    invariant every i in 0..index {
+      @stretch_at(found).miss().is_at_least(1, @stretch_at(i).miss())
+    }
+
+    invariant every i in 0..found {
+      not @stretch_at(i).miss().is_at_least(1, @stretch_at(found).miss())
+    }
+
+    (next, most) = (@stretch_at(index).miss(), @stretch_at(found).miss())
+    if not next.exceeds(most) { continue }
+    prove every i in 0..index { not @stretch_at(i).miss().is_at_least(1, next) } by {
+      miss.order_is_transitive(most, @stretch_at(i).miss(), next)
+    }
+
+    found = index
   }
 
   worst = @stretch_at(found)
+  prove every i in 0..@routine.moves.size { @stretch_at(i).steps() <= worst.steps() } by {
+    miss.larger_never_counts_for_less(worst.miss(), @stretch_at(i).miss())
+  }
+
   if worst.steps() > 0 { worst } else { none }
 }

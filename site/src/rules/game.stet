@@ -202,6 +202,7 @@ pub fn Game.routine_cue(self) -> Cue {
 // The running total, while a bundle is being counted.
 pub fn Game.counted(self) -> Int {
   claim if @phase is :counting(_) { result == timing.counted_by(@elapsed, @routine.count()) }
+  claim if @phase is :watching | :stopped | :guessing { result == 0 }
 
   if @phase is :counting(_) { timing.counted_by(@elapsed, @routine.count()) } else { 0 }
 }
@@ -265,6 +266,8 @@ pub fn Game.finish_count(edit self) {
 
   :counting(guess) = @phase else return
   if not @has_settled() { return }
+
+  // allow(slow-guard): a bowl has five answers at most, and is recorded once.
   @served.push(Bowl { routine: @routine, guess, is_lesson: @is_lesson, answers: @answers })
   (@phase, @elapsed) = (:reviewing, 0)
 }

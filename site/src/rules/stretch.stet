@@ -29,3 +29,16 @@ pub fn Stretch.steps(self) -> Int {
 
   @miss().steps()
 }
+
+// After an exact guess, such as the opening handful, a stretch misses by as much as its later
+// guess.
+pub proof fn from_an_exact_guess(stretch: Stretch) {
+  require stretch.from.guess == stretch.from.held
+
+  spec later = Miss { guess: stretch.to.guess, truth: stretch.to.held }
+  claim stretch.steps() == later.steps()
+
+  if points(stretch.to.guess, stretch.to.held) == full_points { return }
+  miss.larger_never_counts_for_less(stretch.miss(), later)
+  miss.larger_never_counts_for_less(later, stretch.miss())
+}

@@ -2,14 +2,35 @@
 import ./bowl { Bowl }
 import ./miss { Miss, doubling }
 import ./routine { Move }
+import ./stretch
 
 // The steps of a stretch's miss, listed once for each time that the move was made in it.
 spec fn misses(bowls: [Bowl], move: Move) -> [Int] { bowls.flat_map(bowl => misses_in(bowl, move)) }
 
 spec fn misses_in(bowl: Bowl, move: Move) -> [Int] {
-  range_list(0, bowl.routine.moves.size)
-    .filter(index => bowl.routine.moves[index] == move)
-    .map(index => bowl.stretch_at(index).steps())
+  misses_before(bowl.routine.moves.size, bowl, move)
+}
+
+spec fn misses_before(end: Int, bowl: Bowl, move: Move) -> [Int] {
+  require 0 <= end <= bowl.routine.moves.size
+  claim result.size == bowl.routine.moves[..end].count(made => made == move)
+
+  if end == 0 { return [] }
+  earlier = misses_before(end - 1, bowl, move)
+  if bowl.routine.moves[end - 1] == move {
+    earlier + [bowl.stretch_at(end - 1).steps()]
+  } else {
+    earlier
+  }
+}
+
+proof fn misses_are_alike(end: Int, bowl: Bowl, move: Move, steps: Int) {
+  require 0 <= end <= bowl.routine.moves.size
+  require every index in 0..end { bowl.stretch_at(index).steps() == steps }
+  claim every found in misses_before(end, bowl, move) { found == steps }
+  claim misses_before(end, bowl, move).sum() == misses_before(end, bowl, move).size * steps
+
+  if end > 0 { misses_are_alike(end - 1, bowl, move, steps) }
 }
 
 spec fn has_slipped_on(bowl: Bowl, move: Move) -> Bool {
@@ -22,10 +43,30 @@ fn blame(bowl: Bowl, move: Move) -> Int {
 
   var steps = 0
   for index, made in bowl.routine.moves {
+    invariant steps == misses_before(index, bowl, move).sum()
+
     if made == move { steps += bowl.stretch_at(index).steps() }
   }
 
   steps
+}
+
+proof fn misses_add_up(bowls: [Bowl], move: Move) {
+  claim misses(bowls, move).size == bowls.sum(bowl => Int(bowl.routine.times(move)))
+  claim misses(bowls, move).sum() == bowls.sum(bowl => misses_in(bowl, move).sum())
+
+  if bowls.size > 0 { misses_add_up(bowls[..bowls.size - 1], move) }
+}
+
+proof fn last_bowl_adds(bowls: [Bowl], move: Move) {
+  require bowls.size > 0
+
+  spec earlier = misses(bowls[..bowls.size - 1], move)
+  spec last = bowls[bowls.size - 1]
+  claim misses(bowls, move).size == earlier.size + last.routine.times(move)
+  claim misses(bowls, move).sum() == earlier.sum() + misses_in(last, move).sum()
+
+  misses_add_up(bowls, move)
 }
 
 // An average number of steps. It's kept as a fraction, so that two can be compared exactly.
@@ -51,6 +92,7 @@ pub fn trouble(bowls: [Bowl], move: Move) -> Trouble {
   claim result.count == max(misses(bowls, move).size, 1)
   claim (result.total > 0) == any bowl in bowls { has_slipped_on(bowl, move) }
 
+  proof misses_add_up(bowls, move)
   times = bowls.sum(bowl => Int(bowl.routine.times(move)))
   Trouble { total: bowls.sum(bowl => blame(bowl, move)), count: max(times, 1) }
 }
@@ -66,7 +108,15 @@ pub proof fn ordinary_moves_share_the_blame(bowl: Bowl, move: Move) {
   require not bowl.is_lesson
   claim misses_in(bowl, move).size == bowl.routine.times(move)
   claim every steps in misses_in(bowl, move) { steps == final_miss(bowl).steps() }
+  claim misses_in(bowl, move).sum() == bowl.routine.times(move) * final_miss(bowl).steps()
   claim has_slipped_on(bowl, move) == (bowl.routine.times(move) > 0 and bowl.points() < 100)
+
+  steps = final_miss(bowl).steps()
+  prove every index in 0..bowl.routine.moves.size { bowl.stretch_at(index).steps() == steps } by {
+    stretch.from_an_exact_guess(bowl.stretch_at(index))
+  }
+
+  misses_are_alike(bowl.routine.moves.size, bowl, move, steps)
 }
 
 // The same routines, with each guess at least as far out as before, on either side.
@@ -88,6 +138,12 @@ pub proof fn worse_guesses_never_lower_a_trouble(before: [Bowl], after: [Bowl], 
   last = before.size - 1
   worse_guesses_never_lower_a_trouble(before[..last], after[..last], move)
   miss.larger_never_counts_for_less(final_miss(after[last]), final_miss(before[last]))
+  times = before[last].routine.times(move)
+  prove times * final_miss(before[last]).steps() <= times * final_miss(after[last]).steps()
+  ordinary_moves_share_the_blame(before[last], move)
+  ordinary_moves_share_the_blame(after[last], move)
+  last_bowl_adds(before, move)
+  last_bowl_adds(after, move)
 }
 
 // Any of the guesses can change sides, and miss by the same factor.
@@ -163,7 +219,36 @@ pub fn next_special(bowls: [Bowl], last: Move?) -> Move? {
   }
 
   prove every move: Move { last == move or is_at_most(trouble(bowls, move), most) }
+  if worst is some(special) {
+    prove every bowl in bowls {
+      bowl.is_lesson
+        or not has_slipped_on(bowl, special)
+        or (bowl.routine.times(special) > 0 and bowl.points() < 100)
+    } by {
+      if not bowl.is_lesson { ordinary_moves_share_the_blame(bowl, special) }
+    }
+  }
+
   worst
+}
+
+spec fn is_split_by(bound: Miss, bowl: Bowl, lesser: Move, greater: Move) -> Bool {
+  every index, made in bowl.routine.moves {
+    (made != lesser or bound.is_at_least(1, bowl.stretch_at(index).miss()))
+      and (made != greater or bowl.stretch_at(index).miss().is_at_least(2, bound))
+  }
+}
+
+proof fn misses_keep_their_side(end: Int, bowl: Bowl, lesser: Move, greater: Move, bound: Miss) {
+  require 0 <= end <= bowl.routine.moves.size and is_split_by(bound, bowl, lesser, greater)
+  claim every steps in misses_before(end, bowl, lesser) { steps <= bound.steps() }
+  claim every steps in misses_before(end, bowl, greater) { steps > bound.steps() }
+
+  if end == 0 { return }
+  misses_keep_their_side(end - 1, bowl, lesser, greater, bound)
+  (made, found) = (bowl.routine.moves[end - 1], bowl.stretch_at(end - 1).miss())
+  if made == lesser { miss.larger_never_counts_for_less(bound, found) }
+  if made == greater { miss.there_is_no_ceiling(found, bound) }
 }
 
 // However large `bound` is, a move that was never missed by more isn't drilled in place of one that
@@ -176,22 +261,25 @@ pub proof fn lesser_misses_wait(
   bound: Miss,
 ) {
   require last != greater and any bowl in bowls { bowl.routine.times(greater) > 0 }
-  require every bowl in bowls {
-    every index, made in bowl.routine.moves {
-      (made != lesser or bound.is_at_least(1, bowl.stretch_at(index).miss()))
-        and (made != greater or bowl.stretch_at(index).miss().is_at_least(2, bound))
-    }
-  }
-
+  require every bowl in bowls { is_split_by(bound, bowl, lesser, greater) }
   claim next_special(bowls, last) != lesser
 
   limit = bound.steps()
+  prove every bowl in bowls {
+    (every steps in misses_in(bowl, lesser) { steps <= limit })
+      and every steps in misses_in(bowl, greater) { steps > limit }
+  } by {
+    misses_keep_their_side(bowl.routine.moves.size, bowl, lesser, greater, bound)
+  }
+
   prove every steps in misses(bowls, lesser) { steps <= limit }
   prove every steps in misses(bowls, greater) { steps > limit }
   spec few = misses(bowls, lesser)
   spec many = misses(bowls, greater)
   prove few.sum() <= few.size * limit
   prove many.size > 0
+  misses_add_up(bowls, lesser)
+  prove few.size > 0 or every bowl in bowls { not has_slipped_on(bowl, lesser) }
   prove many.sum() > many.size * limit
   prove few.size == 0 or many.sum() * few.size > few.sum() * many.size
 }
