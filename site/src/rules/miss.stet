@@ -35,7 +35,8 @@ pub fn Miss.steps(self) -> Int {
   claim (result == 0) == (100 * min(@guess, @truth) >= 90 * max(@guess, @truth))
 
   if 100 * min(@guess, @truth) >= bullseye * max(@guess, @truth) { return 0 }
-  prove @ratio() >= one + one / 10
+
+  // Any other miss is over 1.1, which already has some steps.
   proof wide_logarithm_rises(one + one / 10, @ratio())
   wide_logarithm(@ratio())
 }

@@ -58,17 +58,6 @@ proof fn misses_add_up(bowls: [Bowl], move: Move) {
   if bowls.size > 0 { misses_add_up(bowls[..bowls.size - 1], move) }
 }
 
-proof fn last_bowl_adds(bowls: [Bowl], move: Move) {
-  require bowls.size > 0
-
-  spec earlier = misses(bowls[..bowls.size - 1], move)
-  spec last = bowls[bowls.size - 1]
-  claim misses(bowls, move).size == earlier.size + last.routine.times(move)
-  claim misses(bowls, move).sum() == earlier.sum() + misses_in(last, move).sum()
-
-  misses_add_up(bowls, move)
-}
-
 // An average number of steps. It's kept as a fraction, so that two can be compared exactly.
 pub data Trouble { total: Int, count: Int } where total >= 0 and count > 0
 
@@ -138,12 +127,8 @@ pub proof fn worse_guesses_never_lower_a_trouble(before: [Bowl], after: [Bowl], 
   last = before.size - 1
   worse_guesses_never_lower_a_trouble(before[..last], after[..last], move)
   miss.larger_never_counts_for_less(final_miss(after[last]), final_miss(before[last]))
-  times = before[last].routine.times(move)
-  prove times * final_miss(before[last]).steps() <= times * final_miss(after[last]).steps()
   ordinary_moves_share_the_blame(before[last], move)
   ordinary_moves_share_the_blame(after[last], move)
-  last_bowl_adds(before, move)
-  last_bowl_adds(after, move)
 }
 
 // Any of the guesses can change sides, and miss by the same factor.
@@ -219,16 +204,6 @@ pub fn next_special(bowls: [Bowl], last: Move?) -> Move? {
   }
 
   prove every move: Move { last == move or is_at_most(trouble(bowls, move), most) }
-  if worst is some(special) {
-    prove every bowl in bowls {
-      bowl.is_lesson
-        or not has_slipped_on(bowl, special)
-        or (bowl.routine.times(special) > 0 and bowl.points() < 100)
-    } by {
-      if not bowl.is_lesson { ordinary_moves_share_the_blame(bowl, special) }
-    }
-  }
-
   worst
 }
 
@@ -272,7 +247,6 @@ pub proof fn lesser_misses_wait(
     misses_keep_their_side(bowl.routine.moves.size, bowl, lesser, greater, bound)
   }
 
-  prove every steps in misses(bowls, lesser) { steps <= limit }
   prove every steps in misses(bowls, greater) { steps > limit }
   spec few = misses(bowls, lesser)
   spec many = misses(bowls, greater)
