@@ -13,7 +13,11 @@ with test_tabs
 test "a stop waits for the slider, takes one guess, and goes on a second later"
     with Audience, Memory = Spectator() {
   set_time_limit(3m)
-  tab = start_lesson()
+  tab = open_tab("/")
+  tab.resize(390, 700)
+  tab.set_frame_rate(4)
+  tab.press("tab")
+  tab.press("enter")
   expect watch(tab).counts == [3, 6, 12, 24, 48, 96]
   expect Memory.new_notes().size == 10
   wait(1m)
@@ -106,7 +110,8 @@ test "a lesson stops where it should, gives nothing away, and scores only its fi
   for round in 1..=7 {
     seen = watch_lesson(tab, so_far => {
       expect tab.texts(css("#question > *, .reading span")) == question(so_far, false)
-      expect tab.value("Your guess") == "0" and words() == ["?", "strands"]
+      expect tab.value("Your guess") == "0" and tab.is_focused("Your guess")
+      expect words() == ["?", "strands"]
       expect tab.texts(css(".score")) == ["{score} points"]
       ten + 4 * so_far.moves.size + round
     })

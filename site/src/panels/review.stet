@@ -6,7 +6,9 @@ import ./working { Working }
 
 pub view Review(bowl: Bowl) {
   var shows_working = false
-  live coming_special = session.current.coming_special()
+
+  // This goes through every move so far, so it isn't worked out again on each frame.
+  var coming_special = session.current.coming_special()
 
   <div class="spread">
     <div class="words" id="verdict">
