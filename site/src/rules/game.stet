@@ -1,4 +1,5 @@
 // A game, from its first routine to its final score.
+import json { Json }
 import random { Rng }
 import ./bowl { Answer, Bowl, are_in_order }
 import ./compose { features }
@@ -14,6 +15,10 @@ const settling_time = 400
 
 // Only a lesson is ever `stopped`, to ask how many so far.
 pub type Phase = watching | stopped | guessing | counting(guess: Strands) | reviewing | finished
+
+// A random generator's state, which unlike the generator itself can be compared, and is proved to
+// read back as it was written. No generator is ever all zeros.
+type Luck = (u64, u64, u64, u64) where it != (0, 0, 0, 0)
 
 // The count is on the guessing scale, and it has grown, which the gut's line needs.
 spec fn is_fit_to_serve(routine: Routine) -> Bool {
@@ -44,8 +49,10 @@ spec fn has_each_answer(answers: [Answer], routine: Routine, last: Int) -> Bool 
   }
 }
 
+fn last_answered(answers: [Answer]) -> Int { answers.last()?.moves else 0 }
+
 pub type Game {
-  rng: Rng,
+  luck: Luck,
   pub readonly is_lesson: Bool = false,
   // A bowl is added once it's been counted, so that the score can't spoil the count.
   pub readonly served: List<Bowl> = [],
@@ -77,9 +84,13 @@ pub type Game {
   claim if not @is_lesson { @answers.is_empty() and @phase != :stopped }
   // A lesson asks at each stop in turn, and the final question waits until none is left.
   claim are_in_order(@answers, @routine)
-  claim if @is_lesson { has_each_answer(@answers, @routine, @last_question()) }
-  claim if @phase == :stopped { is_a_stop(@routine, @next_question()) }
-  claim if @phase is not :watching | :stopped { @next_question() == @routine.moves.size }
+  claim if @is_lesson { has_each_answer(@answers, @routine, last_answered(@answers)) }
+  claim if @phase == :stopped {
+    is_a_stop(@routine, lesson.next_question(@routine, last_answered(@answers)))
+  }
+  claim if @is_lesson and @phase is not :watching | :stopped {
+    lesson.next_question(@routine, last_answered(@answers)) == @routine.moves.size
+  }
   claim every bowl in @served {
     if bowl.is_lesson {
       has_each_answer(bowl.answers, bowl.routine, bowl.routine.moves.size)
@@ -145,13 +156,16 @@ pub type Game {
     if @round != old @round and @round >= 3 { @special == next_special(@served, old @special) }
   }
 
+// The reader tests the claims above, so it refuses a game that breaks one.
+Game is Json { is_saved = true }
+
 pub fn Game.new(seed: Int, is_lesson: Bool = false) -> Game {
   claim result.round == 0 and result.phase == :watching and result.elapsed == 0
   claim result.is_lesson == is_lesson and result.answers.is_empty()
 
   var rng = random.new(seed)
   routine = courses[0].cook(none, edit rng)
-  Game { rng, is_lesson, routine }
+  Game { luck: rng.stand_in(), is_lesson, routine }
 }
 
 pub fn Game.score(self) -> Int {
@@ -172,7 +186,7 @@ pub fn Game.has_settled(self) -> Bool { @elapsed >= settling_time }
 pub fn Game.is_last_round(self) -> Bool { @round == courses.size - 1 }
 
 // The moves that had been made by the latest answer, or 0 before the first.
-pub fn Game.last_question(self) -> Int { @answers.last()?.moves else 0 }
+pub fn Game.last_question(self) -> Int { last_answered(@answers) }
 
 // The moves that are made by the question that's coming, or is being asked.
 pub fn Game.next_question(self) -> Int {
@@ -211,6 +225,42 @@ pub fn Game.counted(self) -> Int {
 pub fn Game.coming_special(self) -> Move? {
   if @served.size < tasting_bowls or @is_last_round() { return none }
   next_special(@served, @special)
+}
+
+// The game to come back to after a reload. It's none once the bill has been shown.
+pub fn Game.to_keep(self) -> Game? {
+  // Nothing changes but the clock, so no bowl or guess is lost, and no phase is gone back to.
+  claim (result is none) == (@phase == :finished)
+  claim if result is some(kept) { kept == Game { ..self, elapsed: kept.elapsed } }
+
+  // The move that was showing gets its whole time again, and no other is repeated or skipped.
+  spec pace = courses[@round].pace
+  claim if result is some(kept) {
+    kept.elapsed == match @routine_cue() {
+      :step(index, _) if @phase == :watching => start_of_move(index, @last_question(), pace)
+      :pause(moves) if @phase == :watching and moves > @last_question() =>
+        start_of_move(moves, @last_question(), pace)
+      else => 0
+    }
+  }
+
+  if @phase == :finished { return none }
+  elapsed = if @phase == :watching { @routine_timeline().start_of_cue(@elapsed) } else { 0 }
+  Game { ..self, elapsed }
+}
+
+pub fn Game.written(self) -> Text {
+  claim read_kept(result) == @to_keep()
+
+  json.encode(self)
+}
+
+// Returns none unless the text is a game that's still being played.
+pub fn read_kept(text: Str) -> Game? { (try json.try_decode<Game>(text)).to_keep() }
+
+// However often a game is kept and read back, it's where the first reload left it.
+pub proof fn a_kept_game_waits(game: Game) {
+  claim if game.to_keep() is some(kept) { kept.to_keep() == kept }
 }
 
 pub fn Game.tick(edit self, milliseconds: Int) {
@@ -284,9 +334,11 @@ pub fn Game.go_on(edit self) {
     return
   }
 
+  var rng = Rng.from_stand_in(@luck) else panic("only a state of all zeros is refused")
   @special = @coming_special()
   @round += 1
-  @routine = courses[@round].cook(@special, edit @rng)
+  @routine = courses[@round].cook(@special, edit rng)
+  @luck = rng.stand_in()
   @answers.clear()
   (@phase, @elapsed) = (:watching, 0)
 }

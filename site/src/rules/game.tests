@@ -77,7 +77,7 @@ test "any seven guesses play out to a bill that can be graphed" (seed: u32, gues
 }
 
 fn starting_with(routine: Routine, is_lesson: Bool) -> Game {
-  Game { rng: random.new(1), is_lesson, routine }
+  Game { luck: random.new(1).stand_in(), is_lesson, routine }
 }
 
 // Plays as far as the final question, and returns the moves that a stop came after.
@@ -155,4 +155,71 @@ test "a lesson shows each move once and in order, however late its frames are" (
   }
 
   expect game.phase == :finished and game.served.map(bowl => bowl.guess) == guesses
+}
+
+fn reloaded(game: Game) -> Game {
+  text = game.to_keep()?.written() else panic("the bill has been shown")
+  read_kept(text) else panic("can't read {text}")
+}
+
+// Does what the phase calls for, once it's been a second.
+fn take_a_turn(edit game: Game, guesses: [Strands]) {
+  pass(edit game, 1)
+  guess = guesses[(game.round + game.answers.size) % guesses.size]
+  match game.phase {
+    :watching => pass(edit game, 1)
+    :stopped => game.answer(guess)
+    :guessing => game.guess(guess)
+    :counting(_) => game.finish_count()
+    :reviewing | :finished => game.go_on()
+  }
+}
+
+test "a game ends as it would have, wherever it's reloaded" (
+  seed: u32,
+  is_lesson: Bool,
+  guesses: [Strands; 7],
+  reloads: [Bool; 11],
+) {
+  set_time_limit(2m)
+  var steady = Game(seed, is_lesson: is_lesson), broken = Game(seed, is_lesson: is_lesson), turn = 0
+  while steady.phase != :finished { take_a_turn(edit steady, guesses) }
+  while broken.phase != :finished {
+    if reloads[turn % 11] { broken = reloaded(broken) }
+    take_a_turn(edit broken, guesses)
+    turn += 1
+  }
+
+  expect broken == steady
+}
+
+test "a reload takes a routine back to the start of what was showing, and no further" {
+  (time, start) = each((1999, 0), (2000, 2000), (4699, 3800), (4700, 4700), (7799, 7400))
+  var game = starting_with(with_cuts(5).routine, false)
+  for _ in 0..time { game.tick(1) }
+  expect reloaded(game).phase == :watching and reloaded(game).elapsed == start
+}
+
+test "what's kept isn't read if it's damaged, or breaks a rule of the game" {
+  var game = starting_with(with_cuts(5).routine, true)
+  _ = answer_each_stop(edit game, 90)
+  serve(edit game, 100)
+  text = game.written()
+  expect read_kept(text) == game
+  for damaged in ["", "noodles", "null", "\{}", text[..text.size - 1]] {
+    expect read_kept(damaged) is none
+  }
+
+  for (sound, unsound) in [
+    (`"held":192`, `"held":193`),
+    (`"guess":100`, `"guess":0`),
+    (`"moves":5`, `"moves":4`),
+    (`"round":1`, `"round":2`),
+    (`"round":1`, `"round":7`),
+    (`"watching"`, `"reviewing"`),
+    (`"is_lesson":true`, `"is_lesson":false`),
+    (`"elapsed":0`, `"elapsed":-1`),
+  ] {
+    expect text.contains(sound) and read_kept(text.replace(sound, unsound)) is none
+  }
 }

@@ -1,4 +1,5 @@
 // The cook's moves, and the count that follows from them.
+import json { Json }
 
 // The guessing scale ends here, so no routine may make more.
 pub const most_strands = 10_000_000
@@ -55,6 +56,8 @@ pub type Routine { pub readonly moves: List<Move>, pub readonly stages: List<Bun
   claim every i in 0..@moves.size {
     if @moves[i] == :toss { @stages[i].held % 2 == 0 }
   }
+
+pub Routine is Json
 
 pub fn Routine.new(start: Handful) -> Routine {
   Routine { moves: [], stages: [Bundles { held: start, aside: 0 }] }

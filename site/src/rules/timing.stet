@@ -41,6 +41,12 @@ pub fn Timeline.cue(self, elapsed: Int) -> Cue {
   :step(@first + begun - 1, F64((elapsed - @opening) % @step_time) / F64(@step_time))
 }
 
+// When the opening, the step or the pause that's on screen began.
+pub fn Timeline.start_of_cue(self, elapsed: Int) -> Int {
+  begun = @steps_begun(elapsed)
+  if begun == 0 { 0 } else { @opening + min(begun - 1, @steps) * @step_time }
+}
+
 // How many of `total` strands have been counted, this long into the count.
 pub fn counted_by(elapsed: Int, total: Strands) -> Int {
   // The running total never passes the truth, and rests on it for the count's last second.
