@@ -1,8 +1,13 @@
 // The game that's being played, and the clock that moves it on.
 import storage
 import ./demo
-import ./rules/game { Game }
+import ./rules/game { Game, read_kept }
 import ./rules/routine { Strands }
+
+const kept_key = "game"
+
+// The game that this tab was playing before it was reloaded. It waits here, where no clock runs.
+pub var kept: Game? = load_game()
 
 pub var current = Game(0)
 pub var has_begun = false
@@ -19,6 +24,7 @@ pub live last_answer = @current.answers.last()?.guess
 pub live counted = @current.counted()
 pub live score = @current.score()
 live score_to_keep = @current.score_to_keep()
+live game_to_keep = @current.to_keep()
 
 live saved_best = storage.slot("best-score", 0)
 pub live best_score = @saved_best.value
@@ -26,6 +32,14 @@ pub live best_score = @saved_best.value
 pub fn begin(as_lesson: Bool = false) {
   if @has_begun and not @current.has_settled() { return }
   @current = Game(Random.below(1 << 48), is_lesson: as_lesson)
+  @kept = none
+  @has_begun = true
+}
+
+fn load_game() -> Game? { read_kept(try Storage.get(:session, kept_key)) }
+
+pub fn go_back() {
+  @current = @kept.take() else return
   @has_begun = true
 }
 
@@ -43,6 +57,17 @@ task keep_best_score {
 
   final_score = @score_to_keep else return
   @saved_best.change(best => best = max(best, final_score))
+}
+
+// A phone may drop the page with no warning, so the game is kept at each move and each phase.
+task keep_game {
+  run while @has_begun
+  restart on @game_to_keep
+
+  is_kept = Storage.set(:session, kept_key, @game_to_keep?.written())
+
+  // An older copy would let the player go back and play a counted bowl again.
+  if not is_kept { _ = Storage.set(:session, kept_key, none) }
 }
 
 // A hidden tab gets no frames, so the cook waits for a player who looks away.

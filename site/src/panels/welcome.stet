@@ -10,6 +10,11 @@ pub view Welcome() {
     session.begin(as_lesson: as_lesson)
   }
 
+  fn go_back() {
+    sound.unlock()
+    session.go_back()
+  }
+
   <div class="panel">
     <div class="spread">
       <div class="words">
@@ -17,7 +22,14 @@ pub view Welcome() {
         <p class="muted">"Five moves, too fast for arithmetic. Watch, then guess the strands."</p>
       </div>
       <div class="buttons">
-        <button class="primary" autofocus on.click={start(false)}>"Start cooking"</button>
+        if session.kept is some(game) {
+          <button class="primary" autofocus on.click={go_back()}>
+            "Back to bowl {game.round + 1}"
+          </button>
+          <button on.click={start(false)}>"Start cooking"</button>
+        } else {
+          <button class="primary" autofocus on.click={start(false)}>"Start cooking"</button>
+        }
         <button on.click={start(true)}>"Take a lesson"</button>
       </div>
     </div>

@@ -1,0 +1,218 @@
+// Going back to a game after the page is reloaded.
+import test_tabs { BrowserTab, css, open_tab, wait }
+import ./player {
+  guess_and_skip, hundred, play_bowl, play_lesson_bowl, position_of, start_game, thousand, watch,
+  watch_lesson,
+}
+import ./rules/bowl { Bowl }
+import ./rules/game { kept_at_third_bowl }
+import ./rules/samples { taught, with_a_toss, with_cuts, with_thirds }
+
+with test_tabs
+
+fn offers(tab: BrowserTab, bowl: Int) -> Bool {
+  back = "Back to bowl {bowl}"
+  tab.texts(css(".dock button")) == [back, "Start cooking", "Take a lesson"]
+    and tab.texts(css(".primary")) == [back]
+    and tab.is_focused(back)
+}
+
+fn has_plain_welcome(tab: BrowserTab) -> Bool {
+  tab.texts(css(".dock button")) == ["Start cooking", "Take a lesson"]
+    and tab.texts(css(".primary")) == ["Start cooking"]
+    and tab.is_focused("Start cooking")
+}
+
+fn reload_and_go_back(tab: BrowserTab, bowl: Int) {
+  tab.reload()
+  expect offers(tab, bowl)
+  tab.click("Back to bowl {bowl}")
+}
+
+fn is_a_lessons_review(tab: BrowserTab) -> Bool { tab.has_text(css(".miss"), "You slipped most") }
+
+fn play_to_review(tab: BrowserTab, bowl: Int) {
+  for round in 1..=bowl {
+    if round > 1 { tab.click("Next bowl") }
+    _ = play_bowl(tab, thousand)
+  }
+}
+
+// Opens a tab at the start of a third bowl that makes 200, after these two.
+fn after_two_bowls(first: Bowl, second: Bowl) -> BrowserTab {
+  tab = open_tab("/")
+  tab.resize(390, 700)
+  tab.set_frame_rate(4)
+  tab.store(:session, "game", kept_at_third_bowl(first, second, with_a_toss(5).routine))
+  reload_and_go_back(tab, 3)
+  tab
+}
+
+test "a game comes back at its review, with its points and the special that it has earned" {
+  set_time_limit(3m)
+  tab = after_two_bowls(with_cuts(100), with_thirds(300))
+  _ = play_bowl(tab, position_of(25))
+  reload_and_go_back(tab, 3)
+  expect tab.texts(css(".bowls .served, .score")) == ["52", "100", "12", "164 points"]
+  expect tab.texts(css("h2, .coming")) == [
+    "200 noodles. You guessed 25.",
+    "Across your bowls so far, you've slipped on tosses. Expect more of them.",
+  ]
+
+  wait(750ms)
+  tab.click("Next bowl")
+  expect tab.is_visible("Bowl 4 of 7, with extra tosses")
+}
+
+test "a lesson comes back as a lesson, with the guesses at its stops" {
+  set_time_limit(3m)
+  tab = after_two_bowls(taught([90], with_cuts(100)), taught([], with_thirds(300)))
+  _ = play_lesson_bowl(tab, [40, 25])
+  tab.reload()
+  tab.press("enter")
+  expect tab.texts(css(".miss")) == [
+    "That's 8.0× too low, for 12 points. You slipped most on moves 6 to 8. "
+      + "The noodles went from 40 to 200, and your gut from 40 to 25.",
+  ]
+
+  tab.click("Move by move")
+  expect tab.texts(css("tbody tr > :nth-child(4)"))
+    == ["5", "10", "20", "10", "20", "★ 40", "25", "25", "★ 25"]
+  tab.click("Close")
+  wait(750ms)
+  tab.click("Next bowl")
+  expect tab.is_visible("Bowl 4 of 7, with extra joins")
+  _ = watch(tab)
+  expect tab.is_visible("How many so far?")
+}
+
+test "a kept game waits through more reloads, and nothing of it shows until it's asked for" {
+  set_time_limit(3m)
+  tab = start_game()
+  play_to_review(tab, 2)
+  review = tab.screen()
+  tab.reload()
+  wait(1m)
+  expect tab.count(css(".progress, #stage label")) == 0
+  reload_and_go_back(tab, 2)
+  expect tab.screen() == review
+}
+
+// Plays for exactly 400 points, and returns all that each review and the bill showed.
+fn play_for_400(tab: BrowserTab, is_reloaded: Bool) -> List<Text> {
+  var shown = List<Text>()
+  for round in 1..=7 {
+    count = watch(tab).count()
+    wild = if count > 10_000 { 1 } else { 185 }
+    guess_and_skip(tab, if round is 2 | 4 | 6 { wild } else { position_of(count) })
+    if is_reloaded { reload_and_go_back(tab, round) }
+    wait(750ms)
+    shown.push(tab.screen())
+    tab.click(if round < 7 { "Next bowl" } else { "See the bill" })
+  }
+
+  shown + [tab.screen()]
+}
+
+test "a game that's reloaded at every review has the same routines, bill and best score" {
+  set_time_limit(8m)
+  tab = start_game()
+  tab.store(:local, "best-score", "300")
+  opening = tab.stored(:session, "game")
+  shown = play_for_400(tab, true)
+  expect tab.has_text(css("h2"), "400 of 700.") and tab.is_visible("Your best game is 400.")
+  tab.reload()
+  expect has_plain_welcome(tab)
+
+  // The same game is played again from its opening, with no further reload.
+  tab.store(:local, "best-score", "300")
+  tab.store(:session, "game", opening)
+  reload_and_go_back(tab, 1)
+  expect play_for_400(tab, false) == shown
+
+  // The game that's begun from a bill is kept in its turn.
+  wait(750ms)
+  tab.click("Play again")
+  reload_and_go_back(tab, 1)
+  expect tab.texts(css(".score")) == ["0 points"]
+}
+
+test "beginning afresh puts an end to the game that was kept" {
+  set_time_limit(5m)
+  tab = start_game()
+  play_to_review(tab, 5)
+  tab.reload()
+  expect offers(tab, 5)
+  tab.click("Take a lesson")
+  expect tab.texts(css(".score, .course")) == ["0 points", "Bowl 1 of 7"]
+  _ = watch_lesson(tab, _ => hundred)
+  guess_and_skip(tab, 185)
+  reload_and_go_back(tab, 1)
+  expect is_a_lessons_review(tab)
+
+  // The lesson is gone at once, before the new game has a bowl.
+  tab.reload()
+  tab.click("Start cooking")
+  reload_and_go_back(tab, 1)
+  expect tab.texts(css(".bowls .served, .course")) == ["Bowl 1 of 7"]
+  _ = play_bowl(tab, 185)
+  expect not is_a_lessons_review(tab)
+}
+
+test "each tab keeps its own game, and a new one has none" {
+  set_time_limit(5m)
+  first = start_game()
+  play_to_review(first, 2)
+  second = open_tab("/")
+  second.resize(390, 700)
+  second.set_frame_rate(4)
+  expect has_plain_welcome(second)
+  second.reload()
+  expect has_plain_welcome(second)
+  second.click("Take a lesson")
+  _ = watch_lesson(second, _ => hundred)
+  guess_and_skip(second, 185)
+  reviews = [first.screen(), second.screen()]
+  for tab in [first, second] { tab.reload() }
+  expect offers(first, 2) and offers(second, 1)
+  first.click("Back to bowl 2")
+  second.click("Back to bowl 1")
+  expect [first.screen(), second.screen()] == reviews
+  expect is_a_lessons_review(second) and not is_a_lessons_review(first)
+}
+
+test "if what was kept can't be read, the welcome is the plain one" {
+  set_time_limit(3m)
+  tab = start_game()
+  play_to_review(tab, 1)
+  text = tab.stored(:session, "game") else panic("nothing was kept")
+  for damaged in ["noodles", text.replace(`"held":192`, `"held":1000`)] {
+    tab.store(:session, "game", damaged)
+    tab.reload()
+    expect has_plain_welcome(tab)
+    tab.click("Start cooking")
+    expect tab.is_visible("Bowl 1 of 7")
+  }
+}
+
+test "with the storage full, a game can be played to its bill" {
+  set_time_limit(5m)
+  tab = open_tab("/")
+  tab.resize(390, 700)
+  tab.set_frame_rate(4)
+  tab.set_storage_full(true)
+  tab.click("Start cooking")
+  play_to_review(tab, 7)
+  tab.click("See the bill")
+  expect tab.has_text(css("h2"), "248 of 700.")
+}
+
+test "if the storage fills up, a reload doesn't offer a counted bowl to play again" {
+  set_time_limit(3m)
+  tab = start_game()
+  _ = watch(tab)
+  tab.set_storage_full(true)
+  guess_and_skip(tab, thousand)
+  tab.reload()
+  expect has_plain_welcome(tab)
+}
