@@ -1,12 +1,14 @@
 // Going back to a game after the page is reloaded.
-import test_tabs { BrowserTab, css, open_tab, wait }
+import test_tabs { BrowserTab, becomes_true, css, open_tab, wait }
+import ./audience { Audience }
 import ./player {
-  guess_and_skip, hundred, play_bowl, play_lesson_bowl, position_of, start_game, thousand, watch,
-  watch_lesson,
+  guess, guess_and_skip, hundred, play_bowl, play_lesson_bowl, position_of, start_game,
+  start_lesson, thousand, watch, watch_lesson,
 }
 import ./rules/bowl { Bowl }
 import ./rules/game { kept_at_third_bowl }
 import ./rules/samples { taught, with_a_toss, with_cuts, with_thirds }
+import ./spectator { Memory, Spectator }
 
 with test_tabs
 
@@ -215,4 +217,78 @@ test "if the storage fills up, a reload doesn't offer a counted bowl to play aga
   guess_and_skip(tab, thousand)
   tab.reload()
   expect has_plain_welcome(tab)
+}
+
+test "a routine goes on from the move that was showing, which gets its whole time" {
+  set_time_limit(3m)
+  tab = start_game()
+  expect becomes_true(9s, () => tab.texts(css(".figure")) == ["5. Fold"])
+  wait(500ms)
+  tab.reload()
+  wait(20s)
+  tab.set_frame_rate(20)
+  wait(250ms)
+  tab.click("Back to bowl 1")
+  var calls = List<Text>()
+  for _ in 0..45 {
+    calls.push(tab.texts(css(".figure"))[0])
+    wait(50ms)
+  }
+
+  expect calls
+    == List<Text>.filled(18, "5. Fold")
+      + List<Text>.filled(18, "6. Fold")
+      + List<Text>.filled(8, "Done!")
+      + ["?"]
+}
+
+test "a reload gives no second look at a routine, and no second guess" {
+  set_time_limit(3m)
+  tab = start_lesson()
+  _ = watch(tab)
+  tab.type("Your guess", "{thousand}")
+  reload_and_go_back(tab, 1)
+  expect tab.texts(css("h2, .figure")) == ["How many so far?", "?"]
+  expect tab.is_focused("Your guess") and tab.is_disabled("Carry on")
+
+  tab.type("Your guess", "{position_of(90)}")
+  tab.click("Carry on")
+  reload_and_go_back(tab, 1)
+  expect tab.texts(css(".figure")) == ["Carrying on…"]
+
+  wait(3s)
+  reload_and_go_back(tab, 1)
+  expect tab.texts(css("h2, .reminder")) == ["How many noodles now?", "Last time you said 90."]
+
+  // The player has seen the whole count, but it hasn't been scored yet.
+  guess(tab, hundred)
+  expect becomes_true(9s, () => tab.texts(css(".figure")) == ["192"])
+  reload_and_go_back(tab, 1)
+  expect tab.is_visible("You guessed 100") and tab.texts(css(".score")) == ["0 points"]
+  expect becomes_true(12s, () => tab.is_visible("Next bowl"))
+  expect tab.texts(css(".bowls .served, .score")) == ["52", "52 points"]
+  expect tab.has_text(css(".miss"), "your gut from 90 to 100.")
+
+  // The bowl that's been reached is the one that has begun.
+  wait(750ms)
+  tab.click("Next bowl")
+  reload_and_go_back(tab, 2)
+  expect tab.texts(css(".score, .course")) == ["52 points", "Bowl 2 of 7"]
+}
+
+test "the way back works by touch or by mouse, brings the sound back, and skips no review"
+    with Audience, Memory = Spectator() {
+  set_time_limit(3m)
+  tab = start_game()
+  play_to_review(tab, 1)
+  for is_touched in [true, false] {
+    _ = Memory.new_notes()
+    tab.reload()
+    wait(1s)
+    expect Memory.new_notes().is_empty()
+    if is_touched { tab.tap("Back to bowl 1") } else { tab.double_click("Back to bowl 1") }
+    tab.click("Next bowl")
+    expect tab.texts(css("h2")) == ["192 noodles. You guessed 1,000."]
+    expect Memory.new_notes().size == 1
+  }
 }
