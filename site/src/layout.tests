@@ -371,3 +371,46 @@ test "a lesson's graph hides nothing, wherever the guesses are"
 
   expect hidden == []
 }
+
+test "after a reload, the way back fits and is in sight, and so is what it leads to" {
+  set_time_limit(8m)
+  tab = start_lesson()
+  var hidden = List<Text>()
+  for round, (width, height) in screens {
+    back = "Back to bowl {round + 1}"
+    tab.resize(width, height)
+    for step in 0..3 {
+      sights: List<Text> = match step {
+        0 => [css("canvas")]
+        1 => {
+          _ = watch(tab)
+          ["Your guess", css("#question"), css(".figure")]
+        }
+        else => {
+          while not tab.is_visible("Count them") {
+            tab.type("Your guess", "{thousand}")
+            tab.click("Carry on")
+            expect becomes_true(9s, () => tab.is_visible("Your guess"))
+          }
+
+          guess_and_skip(tab, thousand)
+          [css("canvas"), css("h2")]
+        }
+      }
+
+      tab.reload()
+      wait(500ms)
+      if not is_in_sight(tab, back, height) { hidden.push("{back} at {width}×{height}") }
+      tab.press("enter")
+      wait(500ms)
+      for sight in sights {
+        if not is_in_sight(tab, sight, height) { hidden.push("{sight} at {width}×{height}") }
+      }
+    }
+
+    tab.click("Next bowl")
+  }
+
+  tab.reload()
+  expect tab.is_visible("Back to bowl 7") and hidden + misfits(tab) == []
+}

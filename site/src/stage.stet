@@ -26,6 +26,13 @@ task show_each_picture {
   Window.scroll_into_view("stage")
 }
 
+// After a reload, the browser would scroll to where the game was, and away from "Back to bowl 4".
+task forget_scrolling {
+  run while session.has_begun
+
+  window.history.scroll_restoration = :manual
+}
+
 pub view Stage() {
   <div id="stage">
     <canvas role="img" aria-label={@description} on.mount={await animate(element)}></canvas>
