@@ -226,6 +226,10 @@ test "what's kept isn't read if it's damaged, or breaks a rule of the game" {
 
 // A game whose third routine is about to begin, as it would be kept.
 pub fn kept_at_third_bowl(first: Bowl, second: Bowl, third: Routine) -> Text {
-  Game { ..Game(1, is_lesson: first.is_lesson), served: [first, second], round: 2, routine: third }
-    .written()
+  Game {
+    ..Game(1, is_lesson: first.is_lesson),
+    served: [first, second],
+    round: 2,
+    routine: third,
+  }.written()
 }
