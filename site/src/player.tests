@@ -131,6 +131,44 @@ pub fn guess_and_skip(tab: BrowserTab, position: Int) {
   wait(750ms)
 }
 
+pub fn offers(tab: BrowserTab, bowl: Int) -> Bool {
+  back = "Back to bowl {bowl}"
+  tab.texts(css(".dock button")) == [back, "Start cooking", "Take a lesson"]
+    and tab.texts(css(".primary")) == [back]
+    and tab.is_focused(back)
+}
+
+pub fn has_plain_welcome(tab: BrowserTab) -> Bool {
+  tab.texts(css(".dock button")) == ["Start cooking", "Take a lesson"]
+    and tab.texts(css(".primary")) == ["Start cooking"]
+    and tab.is_focused("Start cooking")
+}
+
+pub fn reload_and_go_back(tab: BrowserTab, bowl: Int) {
+  tab.reload()
+  expect offers(tab, bowl)
+  tab.click("Back to bowl {bowl}")
+}
+
+pub fn is_a_lessons_review(tab: BrowserTab) -> Bool { tab.has_text(css(".miss"), "You slipped most") }
+
+pub fn play_to_review(tab: BrowserTab, bowl: Int) {
+  for round in 1..=bowl {
+    if round > 1 { tab.click("Next bowl") }
+    _ = play_bowl(tab, thousand)
+  }
+}
+
+// Opens a tab, and goes back to a game that it has kept.
+pub fn resume(kept: Str, bowl: Int) -> BrowserTab {
+  tab = open_tab("/")
+  tab.resize(390, 700)
+  tab.set_frame_rate(4)
+  tab.store(:session, "game", kept)
+  reload_and_go_back(tab, bowl)
+  tab
+}
+
 pub fn expected_points(guessed: Int, truth: Int) -> Int {
   percent = if guessed < truth { guessed * 100 / truth } else { truth * 100 / guessed }
   if percent < 90 { percent } else { 100 }

@@ -2,7 +2,7 @@
 import test_tabs { BrowserTab, becomes_true, css, open_tab, wait }
 import ./audience { Audience }
 import ./player {
-  guess, guess_and_skip, hundred, play_bowl, play_lesson_bowl, position_of, start_game,
+  guess, guess_and_skip, has_plain_welcome, hundred, is_a_lessons_review, offers, play_bowl, play_lesson_bowl, play_to_review, position_of, reload_and_go_back, resume, start_game,
   start_lesson, thousand, watch, watch_lesson,
 }
 import ./rules/bowl { Bowl }
@@ -12,42 +12,9 @@ import ./spectator { Memory, Spectator }
 
 with test_tabs
 
-fn offers(tab: BrowserTab, bowl: Int) -> Bool {
-  back = "Back to bowl {bowl}"
-  tab.texts(css(".dock button")) == [back, "Start cooking", "Take a lesson"]
-    and tab.texts(css(".primary")) == [back]
-    and tab.is_focused(back)
-}
-
-fn has_plain_welcome(tab: BrowserTab) -> Bool {
-  tab.texts(css(".dock button")) == ["Start cooking", "Take a lesson"]
-    and tab.texts(css(".primary")) == ["Start cooking"]
-    and tab.is_focused("Start cooking")
-}
-
-fn reload_and_go_back(tab: BrowserTab, bowl: Int) {
-  tab.reload()
-  expect offers(tab, bowl)
-  tab.click("Back to bowl {bowl}")
-}
-
-fn is_a_lessons_review(tab: BrowserTab) -> Bool { tab.has_text(css(".miss"), "You slipped most") }
-
-fn play_to_review(tab: BrowserTab, bowl: Int) {
-  for round in 1..=bowl {
-    if round > 1 { tab.click("Next bowl") }
-    _ = play_bowl(tab, thousand)
-  }
-}
-
 // Opens a tab at the start of a third bowl that makes 200, after these two.
 fn after_two_bowls(first: Bowl, second: Bowl) -> BrowserTab {
-  tab = open_tab("/")
-  tab.resize(390, 700)
-  tab.set_frame_rate(4)
-  tab.store(:session, "game", kept_at_third_bowl(first, second, with_a_toss(5).routine))
-  reload_and_go_back(tab, 3)
-  tab
+  resume(kept_at_third_bowl(first, second, with_a_toss(5).routine), 3)
 }
 
 test "a game comes back at its review, with its points and the special that it has earned" {

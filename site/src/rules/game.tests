@@ -233,3 +233,15 @@ pub fn kept_at_third_bowl(first: Bowl, second: Bowl, third: Routine) -> Text {
     routine: third,
   }.written()
 }
+
+// A game that's at the final question of `bowl`, after the earlier ones, as it would be kept.
+pub fn kept_at_question(earlier: [Bowl], bowl: Bowl) -> Text {
+  Game {
+    ..Game(1, is_lesson: bowl.is_lesson),
+    served: earlier,
+    round: earlier.size,
+    routine: bowl.routine,
+    answers: bowl.answers,
+    phase: :guessing,
+  }.written()
+}

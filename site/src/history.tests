@@ -1,0 +1,116 @@
+// The browser's Back and Forward buttons.
+import test_tabs { BrowserTab, becomes_true, css, open_tab, wait }
+import ./player {
+  guess_and_skip, has_plain_welcome, hundred, is_a_lessons_review, offers, play_bowl,
+  play_to_review, position_of, reload_and_go_back, resume, start_game, thousand, watch_lesson,
+}
+import ./rules/game { kept_at_question }
+import ./rules/samples { with_a_slow_start, with_cuts }
+
+with test_tabs
+
+// Leaves the page in the tab's history, and opens it again.
+fn open_again(tab: BrowserTab) { tab.visit("/?again") }
+
+// Six bowls have earned 210 points, and the seventh makes 1,152.
+fn at_last_question() -> BrowserTab {
+  earlier = [192, 192, 20, 100_000, 100_000, 100_000].map(guess => with_cuts(guess))
+  resume(kept_at_question(earlier, with_a_slow_start(5)), 7)
+}
+
+test "Back offers the tab's latest game, whatever the page showed when it was left" {
+  set_time_limit(3m)
+  left_at = each("a review", "a plain welcome", "a welcome with a game")
+  tab = open_tab("/")
+  tab.resize(390, 700)
+  tab.set_frame_rate(4)
+  if left_at == "a plain welcome" { open_again(tab) }
+  tab.click("Start cooking")
+  _ = play_bowl(tab, hundred)
+  expect tab.texts(css(".score")) == ["52 points"]
+  if left_at == "a welcome with a game" { tab.reload() }
+  if left_at != "a plain welcome" {
+    open_again(tab)
+    tab.click("Back to bowl 1")
+    wait(750ms)
+  }
+
+  for _ in 2..=3 {
+    tab.click("Next bowl")
+    _ = play_bowl(tab, thousand)
+  }
+
+  review = tab.screen().lines()[1..].join("\n")
+  tab.back()
+  expect offers(tab, 3)
+  tab.click("Back to bowl 3")
+  expect tab.screen() == "at /\n{review}"
+  reload_and_go_back(tab, 3)
+  expect tab.screen() == "at /\n{review}"
+}
+
+test "Back gives no second guess at a finished game's last bowl" {
+  set_time_limit(3m)
+  tab = at_last_question()
+  open_again(tab)
+  tab.click("Back to bowl 7")
+  guess_and_skip(tab, position_of(15))
+  tab.click("See the bill")
+  expect tab.has_text(css("h2"), "211 of 700.")
+  tab.back()
+  expect has_plain_welcome(tab) and tab.stored(:local, "best-score") == "211"
+}
+
+test "Back and Forward both lead to a lesson that has replaced the game" {
+  set_time_limit(3m)
+  tab = start_game()
+  play_to_review(tab, 2)
+  open_again(tab)
+  tab.click("Take a lesson")
+  _ = watch_lesson(tab, _ => hundred)
+  guess_and_skip(tab, 185)
+  tab.back()
+  expect offers(tab, 1)
+  tab.click("Back to bowl 1")
+  expect is_a_lessons_review(tab)
+
+  wait(750ms)
+  tab.click("Next bowl")
+  _ = watch_lesson(tab, _ => hundred)
+  guess_and_skip(tab, 185)
+  review = tab.texts(css(".progress, #verdict"))
+  tab.forward()
+  expect offers(tab, 2)
+  tab.click("Back to bowl 2")
+  expect tab.texts(css(".progress, #verdict")) == review and is_a_lessons_review(tab)
+}
+
+test "coming straight back loses no review, bill or unsaved game, even if another tab is playing" {
+  set_time_limit(3m)
+  left_at = each("a review", "a bill", "an unsaved review")
+  tab = at_last_question()
+  tab.set_storage_full(left_at == "an unsaved review")
+  guess_and_skip(tab, position_of(15))
+  if left_at == "a bill" { tab.click("See the bill") }
+  shown = tab.screen()
+  open_again(tab)
+  tab.set_storage_full(false)
+  _ = play_bowl(start_game(), thousand)
+  tab.back()
+  expect tab.screen() == shown
+}
+
+test "Back doesn't bring back a bill or an unsaved game, once a later game hasn't been kept" {
+  set_time_limit(3m)
+  left_at = each("a bill", "an unsaved review")
+  tab = at_last_question()
+  tab.set_storage_full(true)
+  guess_and_skip(tab, position_of(15))
+  if left_at == "a bill" { tab.click("See the bill") }
+  open_again(tab)
+  tab.set_storage_full(true)
+  tab.click("Start cooking")
+  play_to_review(tab, 1)
+  tab.back()
+  expect has_plain_welcome(tab)
+}
