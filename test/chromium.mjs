@@ -1,0 +1,156 @@
+// Serves the built site on the loopback address, and drives a tab of Chromium. It's for what a
+// page test can't do, such as going to another site.
+import { spawn } from "node:child_process";
+import { mkdtempSync, readFile, rmSync } from "node:fs";
+import { createServer } from "node:http";
+import { tmpdir } from "node:os";
+import { join, normalize } from "node:path";
+import { setTimeout as sleep } from "node:timers/promises";
+
+function serve(request, response) {
+  const path = normalize(new URL(request.url, "http://site").pathname);
+  readFile(join(process.env.SITE, path === "/" ? "index.html" : path), (error, body) => {
+    response.setHeader("content-type", path.endsWith(".js") ? "text/javascript" : "text/html");
+    response.end(error ? "<p>Another page</p>" : body);
+  });
+}
+
+// Returns a function that sends the browser a command, and waits for its answer.
+function connect(browser) {
+  const waiting = new Map();
+  let count = 0, unread = "";
+  browser.stdio[4].setEncoding("utf8").on("data", text => {
+    const messages = (unread + text).split("\0");
+    unread = messages.pop();
+    for (const message of messages.map(JSON.parse)) waiting.get(message.id)?.(message);
+  });
+
+  return async (method, params = {}, sessionId) => {
+    const id = ++count;
+    browser.stdio[3].write(JSON.stringify({ id, method, params, sessionId }) + "\0");
+    const { error, result } = await new Promise(resolve => waiting.set(id, resolve));
+    waiting.delete(id);
+    if (error) throw new Error(`${method}: ${error.message}`);
+    return result;
+  };
+}
+
+class Tab {
+  constructor(send, port) {
+    this.send = send;
+    this.home = `http://127.0.0.1:${port}/`;
+    this.elsewhere = `http://localhost:${port}/elsewhere`;
+  }
+
+  // Calls a function in the page. It can use its arguments, and nothing else from this script.
+  async run(code, ...values) {
+    const expression = `(${code})(...${JSON.stringify(values)})`;
+    const { result, exceptionDetails } =
+      await this.send("Runtime.evaluate", { expression, awaitPromise: true, returnByValue: true });
+    if (exceptionDetails) throw new Error(result.description);
+    return result.value;
+  }
+
+  // A page that's between two addresses can't answer, so it's asked again.
+  async until(code, ...values) {
+    for (const end = Date.now() + 60_000; Date.now() < end; await sleep(20)) {
+      if (await this.run(code, ...values).catch(() => false)) return;
+    }
+
+    throw new Error(`never true of ${JSON.stringify(values)}: ${code}`);
+  }
+
+  shows(text) { return this.until(text => document.body.innerText.includes(text), text); }
+
+  // Sends a command that leads to another page, or to a reload, and waits for that page.
+  async #leave(method, params) {
+    const origin = await this.run(() => performance.timeOrigin);
+    await this.send(method, params);
+    await this.until(old => performance.timeOrigin !== old && !!document.querySelector("p"), origin);
+  }
+
+  visit(url) { return this.#leave("Page.navigate", { url }); }
+
+  reload() { return this.#leave("Page.reload"); }
+
+  // Goes this many pages forward in the tab's history, or back if it's negative.
+  async go(pages) {
+    const { currentIndex, entries } = await this.send("Page.getNavigationHistory");
+    await this.#leave("Page.navigateToHistoryEntry", { entryId: entries[currentIndex + pages].id });
+  }
+
+  resize(width, height) {
+    const metrics = { width, height, deviceScaleFactor: 1, mobile: false };
+    return this.send("Emulation.setDeviceMetricsOverride", metrics);
+  }
+
+  // From the next page on, each frame takes the game on by a quarter of a second, its most.
+  async hurry() {
+    const source = `{
+      const request = requestAnimationFrame;
+      window.requestAnimationFrame = draw => request(time => draw(time * 20));
+    }`;
+
+    await this.send("Page.enable");
+    await this.send("Page.addScriptToEvaluateOnNewDocument", { source });
+  }
+
+  buttons() {
+    return this.run(() => [...document.querySelectorAll(".dock button")].map(it => it.innerText));
+  }
+
+  // A button is ignored just after it appears, so this presses it until it has gone.
+  click(name) {
+    return this.until(name => {
+      const button = [...document.querySelectorAll("button")].find(it => it.innerText === name);
+      button?.click();
+      return button === undefined;
+    }, name);
+  }
+
+  async slideTo(position) {
+    await this.shows("slide to guess");
+    await this.run(position => {
+      const slider = document.querySelector("[type=range]");
+      slider.value = position;
+      slider.dispatchEvent(new Event("input", { bubbles: true }));
+    }, position);
+  }
+
+  // Takes up all the room that's left in the tab's storage, or gives it back.
+  setStorageFull(isFull) {
+    return this.run(isFull => {
+      for (const key of Object.keys(sessionStorage)) {
+        if (key.startsWith("filler")) sessionStorage.removeItem(key);
+      }
+
+      for (let size = 1 << 23; isFull && size > 0; size >>= 1) {
+        try { sessionStorage.setItem(`filler${size}`, "x".repeat(size)); } catch {}
+      }
+    }, isFull);
+  }
+}
+
+export async function withTab(use) {
+  const server = createServer(serve);
+  await new Promise(resolve => server.listen(0, "127.0.0.1", resolve));
+  const profile = mkdtempSync(join(tmpdir(), "noodles-"));
+  const flags = ["--headless", "--remote-debugging-pipe", `--user-data-dir=${profile}`];
+
+  // Chromium won't start as root with its sandbox on.
+  if (process.getuid() === 0) flags.push("--no-sandbox");
+  const stdio = ["ignore", "ignore", "ignore", "pipe", "pipe"];
+  const browser = spawn(process.env.CHROME_PATH ?? "chromium", flags, { stdio });
+  const closed = new Promise(resolve => browser.on("close", resolve));
+  const send = connect(browser);
+  try {
+    const { targetId } = await send("Target.createTarget", { url: "about:blank" });
+    const { sessionId } = await send("Target.attachToTarget", { targetId, flatten: true });
+    await use(new Tab((method, params) => send(method, params, sessionId), server.address().port));
+  } finally {
+    send("Browser.close");
+    await closed;
+    server.close();
+    rmSync(profile, { recursive: true, force: true, maxRetries: 5 });
+  }
+}
