@@ -1,5 +1,5 @@
 // The browser's Back and Forward buttons.
-import test_tabs { BrowserTab, becomes_true, css, open_tab, wait }
+import test_tabs { BrowserTab, becomes_true, css, open_blank_tab, open_tab, wait }
 import ./player {
   guess_and_skip, has_plain_welcome, hundred, is_a_lessons_review, offers, play_bowl,
   play_to_review, position_of, reload_and_go_back, resume, start_game, thousand, watch_lesson,
@@ -113,4 +113,39 @@ test "Back doesn't bring back a bill or an unsaved game, once a later game hasn'
   play_to_review(tab, 1)
   tab.back()
   expect has_plain_welcome(tab)
+}
+
+test "with the storage full from the start, only a later game puts an end to the one that was left" {
+  set_time_limit(3m)
+  stays_full = each(true, false)
+  tab = open_blank_tab()
+  tab.resize(390, 700)
+  tab.set_storage_full(true)
+  tab.visit("/")
+  tab.set_frame_rate(4)
+  tab.click("Start cooking")
+  play_to_review(tab, 1)
+  review = tab.screen()
+  open_again(tab)
+  tab.back()
+  expect tab.screen() == review and tab.stored(:session, "tab") is none
+
+  tab.set_storage_full(stays_full)
+  open_again(tab)
+  tab.set_storage_full(true)
+  tab.click("Take a lesson")
+  tab.back()
+  expect has_plain_welcome(tab)
+}
+
+test "a page that's woken to find a different game kept is as if it had been reloaded" {
+  set_time_limit(3m)
+  tab = start_game()
+  play_to_review(tab, 1)
+  open_again(tab)
+
+  // No page has played this, so none has had the frozen one discarded.
+  tab.store(:session, "game", kept_at_question([with_cuts(100)], with_cuts(5)), is_heard: false)
+  tab.back()
+  expect becomes_true(1s, () => offers(tab, 2))
 }

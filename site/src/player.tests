@@ -150,7 +150,9 @@ pub fn reload_and_go_back(tab: BrowserTab, bowl: Int) {
   tab.click("Back to bowl {bowl}")
 }
 
-pub fn is_a_lessons_review(tab: BrowserTab) -> Bool { tab.has_text(css(".miss"), "You slipped most") }
+pub fn is_a_lessons_review(tab: BrowserTab) -> Bool {
+  tab.has_text(css(".miss"), "You slipped most")
+}
 
 pub fn play_to_review(tab: BrowserTab, bowl: Int) {
   for round in 1..=bowl {

@@ -2,7 +2,8 @@
 import test_tabs { BrowserTab, becomes_true, css, open_tab, wait }
 import ./audience { Audience }
 import ./player {
-  guess, guess_and_skip, has_plain_welcome, hundred, is_a_lessons_review, offers, play_bowl, play_lesson_bowl, play_to_review, position_of, reload_and_go_back, resume, start_game,
+  guess, guess_and_skip, has_plain_welcome, hundred, is_a_lessons_review, offers, play_bowl,
+  play_lesson_bowl, play_to_review, position_of, reload_and_go_back, resume, start_game,
   start_lesson, thousand, watch, watch_lesson,
 }
 import ./rules/bowl { Bowl }

@@ -1,10 +1,10 @@
 // The game that's being played, and the clock that moves it on.
+import browser
 import storage
 import ./demo
+import ./history
 import ./rules/game { Game, read_kept }
 import ./rules/routine { Strands }
-
-const kept_key = "game"
 
 // The game that this tab was playing before it was reloaded. It waits here, where no clock runs.
 pub var kept: Game? = load_game()
@@ -36,7 +36,7 @@ pub fn begin(as_lesson: Bool = false) {
   @has_begun = true
 }
 
-fn load_game() -> Game? { read_kept(try Storage.get(:session, kept_key)) }
+fn load_game() -> Game? { read_kept(try history.kept_game()) }
 
 pub fn go_back() {
   @current = @kept.take() else return
@@ -64,10 +64,14 @@ task keep_game {
   run while @has_begun
   restart on @game_to_keep
 
-  is_kept = Storage.set(:session, kept_key, @game_to_keep?.written())
+  history.keep_game(@game_to_keep?.written())
+}
 
-  // An older copy would let the player go back and play a counted bowl again.
-  if not is_kept { _ = Storage.set(:session, kept_key, none) }
+// Not every browser discards an outdated page. It has nothing to play while its reload is on the way.
+task reload_if_outdated {
+  await history.wait_until_outdated()
+  (@has_begun, @kept) = (false, none)
+  window.location.reload()
 }
 
 // A hidden tab gets no frames, so the cook waits for a player who looks away.
