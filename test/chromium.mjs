@@ -36,11 +36,32 @@ function connect(browser) {
 }
 
 class Tab {
-  constructor(send, port) {
-    this.send = send;
+  constructor(browser, port, sessionId) {
+    Object.assign(this, { browser, port, sessionId });
     this.home = `http://127.0.0.1:${port}/`;
+    this.neighbor = `http://127.0.0.1:${port}/neighbor`;
     this.elsewhere = `http://localhost:${port}/elsewhere`;
   }
+
+  static async attach(browser, port, targetId) {
+    const { sessionId } = await browser("Target.attachToTarget", { targetId, flatten: true });
+    return new Tab(browser, port, sessionId);
+  }
+
+  send(method, params) { return this.browser(method, params, this.sessionId); }
+
+  // Opens the game in a new tab, with a copy of this one's storage, as "Duplicate tab" does.
+  async copy() {
+    const tabs = async () => (await this.browser("Target.getTargets")).targetInfos
+      .filter(it => it.type === "page").map(it => it.targetId);
+    const before = await tabs();
+    await this.send("Runtime.evaluate", { expression: "void open('/')", userGesture: true });
+    const copy = await Tab.attach(this.browser, this.port, (await tabs()).find(id => !before.includes(id)));
+    await copy.shows("Start cooking");
+    return copy;
+  }
+
+  close() { return this.send("Page.close"); }
 
   // Calls a function in the page. It can use its arguments, and nothing else from this script.
   async run(code, ...values) {
@@ -145,8 +166,7 @@ export async function withTab(use) {
   const send = connect(browser);
   try {
     const { targetId } = await send("Target.createTarget", { url: "about:blank" });
-    const { sessionId } = await send("Target.attachToTarget", { targetId, flatten: true });
-    await use(new Tab((method, params) => send(method, params, sessionId), server.address().port));
+    await use(await Tab.attach(send, server.address().port, targetId));
   } finally {
     send("Browser.close");
     await closed;

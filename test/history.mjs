@@ -13,7 +13,11 @@ function oneOf(choices) {
   return choices[luck % choices.length];
 }
 
-await withTab(async tab => {
+// Chromium keeps a visit's own copy of the tab's storage for as long as another of the site's
+// pages is left over from that visit. With `hasNeighbors`, one always is.
+async function wander(tab, hasNeighbors) {
+  const detour = hasNeighbors ? [tab.neighbor, tab.elsewhere] : [tab.elsewhere];
+
   // The review or the bill that was reached last, and the bowl that a welcome has to offer.
   let latest = null, offered = null;
   let visit = 0, lastVisit = 0;
@@ -54,9 +58,10 @@ await withTab(async tab => {
     });
   }
 
-  // Two pages at once is a jump by the Back button's menu.
+  // This goes a page at a time, or in one jump by the Back button's menu.
   async function move(by) {
-    for (const pages of oneOf([[by, by], [2 * by]])) await tab.go(pages);
+    const distance = detour.length + 1;
+    for (const pages of oneOf([Array(distance).fill(by), [distance * by]])) await tab.go(pages);
     visit += by;
   }
 
@@ -71,8 +76,7 @@ await withTab(async tab => {
     "back": () => move(-1),
     "forward": () => move(1),
     "open again": async () => {
-      await tab.visit(tab.elsewhere);
-      await tab.visit(tab.home);
+      for (const url of [...detour, tab.home]) await tab.visit(url);
       lastVisit = ++visit;
     },
     "leave and come straight back": async () => {
@@ -82,11 +86,21 @@ await withTab(async tab => {
       lastVisit = visit;
       assert.deepEqual(await screen(), before);
     },
+    "leave while a copy of the tab begins a lesson": async () => {
+      const copy = await tab.copy();
+      await tab.visit(tab.elsewhere);
+      await copy.click("Take a lesson");
+      await copy.reload();
+      await copy.close();
+      await tab.go(-1);
+      lastVisit = visit;
+    },
   };
 
   const plays = ["play", "play", "play", "play afresh", "play with the storage full"];
   const moves = () => [
     "open again", "open again", "reload", "leave and come straight back",
+    ...(hasNeighbors ? ["leave while a copy of the tab begins a lesson"] : []),
     ...(visit > 0 ? ["back", "back", "back", "back"] : []),
     ...(visit < lastVisit ? ["forward", "forward", "forward", "forward"] : []),
   ];
@@ -100,8 +114,10 @@ await withTab(async tab => {
   await tab.resize(390, 700);
   await tab.hurry();
   await tab.visit(tab.home);
-  for (let round = 1; round <= 16; round++) {
+  for (let round = 1; round <= 14; round++) {
     await take(round === 8 ? "play to the bill" : oneOf(plays));
     for (let left = oneOf([1, 2, 3]); left > 0; left--) await take(oneOf(moves()));
   }
-});
+}
+
+for (const hasNeighbors of [false, true]) await withTab(tab => wander(tab, hasNeighbors));
