@@ -1,11 +1,11 @@
-// The tab's kept game, as every page in its history has to find it.
+// The pages in the tab's history, none of which may come back with an older game.
 //
 // The browser freezes a page that's been left, and wakes it for Back or Forward with the game that
 // it had then. Chromium discards a frozen page that's sent a message, and loads it afresh when it's
 // next wanted. So a page sends one as it plays, which works even if the game can't be stored.
 import browser
+import ./handover
 
-const game_key = "game"
 const name_key = "tab"
 
 // What a tab is called if its storage won't hold a name.
@@ -20,15 +20,7 @@ fn tab_name() -> Text {
   if Storage.set(:session, name_key, name) { name } else { nameless }
 }
 
-pub fn kept_game() -> Text? { Storage.get(:session, game_key) }
-
-pub fn keep_game(game: Str?) {
-  // An older copy would let the player go back and play a counted bowl again.
-  if not Storage.set(:session, game_key, game) { _ = Storage.set(:session, game_key, none) }
-  discard_other_pages()
-}
-
-fn discard_other_pages() {
+pub fn discard_other_pages() {
   @channel.post_message("played")
   if @channel.name == nameless { return }
 
@@ -38,12 +30,22 @@ fn discard_other_pages() {
   unnamed.close()
 }
 
-// Waits until the page has been left, and is woken to find that the kept game has changed.
+// The next page can load before this one is hidden, if it's in another process.
+task hand_over_early {
+  loop {
+    await Window.wait_for(["beforeunload"])
+    handover.leave()
+  }
+}
+
+// Hands the game over each time that the page is left, until it wakes to find another one kept.
 pub fn wait_until_outdated() {
   loop {
     await Window.wait_for(["pagehide"])
-    as_left = kept_game()
+    handover.leave()
+    as_left = handover.kept_game()
     await Window.wait_for(["pageshow"])
-    if kept_game() != as_left { return }
+    handover.arrive()
+    if handover.kept_game() != as_left { return }
   }
 }

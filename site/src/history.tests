@@ -149,3 +149,13 @@ test "a page that's woken to find a different game kept is as if it had been rel
   tab.back()
   expect becomes_true(1s, () => offers(tab, 2))
 }
+
+test "the notes of tabs that have gone don't pile up, and nothing else is dropped with them" {
+  tab = start_game()
+  tab.store(:local, "best-score", "211")
+  for number in 100..130 { tab.store(:local, "note/{number}", "1") }
+  tab.reload()
+  notes = tab.stored_keys(:local).filter(key => key.starts_with("note/"))
+  expect notes.size == 20 and notes.has("note/111") and not notes.has("note/110")
+  expect offers(tab, 1) and tab.stored(:local, "best-score") == "211"
+}

@@ -2,6 +2,7 @@
 import browser
 import storage
 import ./demo
+import ./handover
 import ./history
 import ./rules/game { Game, read_kept }
 import ./rules/routine { Strands }
@@ -36,7 +37,10 @@ pub fn begin(as_lesson: Bool = false) {
   @has_begun = true
 }
 
-fn load_game() -> Game? { read_kept(try history.kept_game()) }
+fn load_game() -> Game? {
+  handover.arrive()
+  read_kept(try handover.kept_game())
+}
 
 pub fn go_back() {
   @current = @kept.take() else return
@@ -64,10 +68,12 @@ task keep_game {
   run while @has_begun
   restart on @game_to_keep
 
-  history.keep_game(@game_to_keep?.written())
+  handover.keep_game(@game_to_keep?.written())
+  history.discard_other_pages()
 }
 
-// Not every browser discards an outdated page. It has nothing to play while its reload is on the way.
+// Not every browser discards an outdated page. It has nothing to play while its reload is on the
+// way.
 task reload_if_outdated {
   await history.wait_until_outdated()
   (@has_begun, @kept) = (false, none)

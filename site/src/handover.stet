@@ -1,0 +1,56 @@
+// The game that the tab has kept, as each page in its history has to find it.
+//
+// After a visit to another site, Chromium gives the game a new process, with its own view of the
+// tab's storage. The old process lives on if another of the site's pages needs it, and Back then
+// loads the game there, with the view that it had. Local storage is the same in every process, so
+// a page that's being left puts the game there too, in a note.
+import page
+
+const game_key = "game"
+
+// The tab's storage says which note is the tab's. A view that's up to date has that note's time.
+const note_key = "note"
+const time_key = "note-time"
+
+// This is there while a page is showing, so a page that finds it is in a duplicated tab, which
+// needs a note of its own.
+const showing_key = "showing"
+
+// Nothing says when a tab has gone for good, so only the newest tabs' notes are kept.
+const note_prefix = "note/"
+const most_notes = 20
+
+pub fn kept_game() -> Text? {
+  if Storage.get(:session, note_key) is some(key) and Storage.get(:local, key) is some(note) {
+    (time, game) = note.cut(' ')
+    if Storage.get(:session, time_key) != time { return try game }
+  }
+
+  Storage.get(:session, game_key)
+}
+
+pub fn keep_game(game: Str?) {
+  set_or_drop(:session, game_key, game)
+  if Storage.get(:session, note_key) is some(key) { set_or_drop(:local, key, none) }
+}
+
+pub fn arrive() {
+  if Storage.get(:session, showing_key) is not none { set_or_drop(:session, note_key, none) }
+  set_or_drop(:session, showing_key, "yes")
+}
+
+pub fn leave() {
+  (time, game) = ("{Clock.now().ms()}", kept_game())
+  key = Storage.get(:session, note_key) else "{note_prefix}{time}-{page.uuid()}"
+  set_or_drop(:session, showing_key, none)
+  if Storage.get(:session, game_key) == game { set_or_drop(:session, time_key, time) }
+  _ = Storage.set(:session, note_key, key)
+  others = Storage.keys(:local).filter(other => other.starts_with(note_prefix) and other != key)
+  for oldest in 0..=others.size - most_notes { set_or_drop(:local, others[oldest], none) }
+  set_or_drop(:local, key, if game is some(text) { "{time} {text}" } else { time })
+}
+
+// An older value would let the player go back and play a counted bowl again.
+fn set_or_drop(area: page.StorageArea, key: Str, value: Str?) {
+  if not Storage.set(area, key, value) { _ = Storage.set(area, key, none) }
+}
