@@ -1,6 +1,9 @@
 // The warning that a game isn't being kept.
+import random
 import test_tabs { BrowserTab, css, wait }
-import ./player { guess_and_skip, has_plain_welcome, offers, position_of, resume, watch }
+import ./player {
+  guess_and_skip, has_plain_welcome, offers, position_of, resume, start_game, thousand,
+}
 import ./rules/game { kept_at_question }
 import ./rules/samples { with_cuts, with_thirds }
 
@@ -35,4 +38,31 @@ test "the warning goes once the game is kept again" {
   expect not is_warned(tab)
   tab.reload()
   expect offers(tab, 3)
+}
+
+// Does what the page is waiting for, if anything, and lets half a second pass.
+fn play_on(tab: BrowserTab) {
+  if tab.is_visible("Your guess") { tab.type("Your guess", "{thousand}") }
+  if tab.count(css(".dock button")) > 0 { tab.click(css(".dock button:last-child")) }
+  wait(500ms)
+}
+
+test "however the storage fills and empties, the page warns just while a game isn't kept" {
+  set_time_limit(8m)
+  (button, seed) = each(("Start cooking", 1), ("Take a lesson", 2))
+  tab = start_game(button: button)
+  var rng = random.new(seed), is_full = false, warnings = 0
+  while not tab.is_visible("Play again") {
+    // It's full for the whole of the last bowl, so that the bill has a warning to take away.
+    if rng.below(4) == 0 { is_full = not is_full }
+    tab.set_storage_full(is_full or tab.count(css(".bowls .served")) >= 6)
+    expect is_warned(tab) == (tab.stored(:session, "game") is none)
+    if is_warned(tab) { warnings += 1 }
+    play_on(tab)
+  }
+
+  expect warnings > 20 and not is_warned(tab)
+  wait(500ms)
+  tab.click("Play again")
+  expect is_warned(tab)
 }
