@@ -56,6 +56,9 @@ async function wander(tab, hasNeighbors) {
     offered = await tab.run(() => {
       return "game" in sessionStorage ? document.querySelectorAll(".served").length : null;
     });
+
+    const isWarned = await tab.run(() => document.body.innerText.includes("This game isn't saved."));
+    assert.equal(isWarned, offered === null && next !== "See the bill");
   }
 
   // This goes a page at a time, or in one jump by the Back button's menu.

@@ -60,6 +60,9 @@ main {
   .bowls { flex: 1; gap: 3px; }
   .bowls li { width: min(32px, 8vw); }
   .dock { min-height: 18.75rem; padding: 0.9rem 1rem; }
+
+  /* The warning above would push centered words out of sight. */
+  .dock.warned { align-content: start; }
 }
 
 /* A short window shows just the top of the panel below the picture, so its words start there. */

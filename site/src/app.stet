@@ -22,7 +22,7 @@ view Page() {
     </header>
     <main>
       <Stage/>
-      <section class="dock" tabindex="-1">
+      <section class="dock" class.warned={session.is_unsaved} tabindex="-1">
         if session.has_begun { <Panel/> } else { <Welcome/> }
       </section>
     </main>

@@ -29,6 +29,7 @@ pub fn kept_game() -> Text? {
   Storage.get(:session, game_key)
 }
 
+// The browser may refuse, and there's then no kept game.
 pub fn keep_game(game: Str?) {
   set_or_drop(:session, game_key, game)
   if Storage.get(:session, note_key) is some(key) { set_or_drop(:local, key, none) }

@@ -5,7 +5,7 @@ import ./art/ink { gold, teal }
 import ./audience { Audience, Stroke }
 import ./pixels { graph_point }
 import ./player {
-  guess, guess_and_skip, play_bowl, position_of, screens, sign_of, start_game, start_lesson,
+  guess, guess_and_skip, is_in_sight, play_bowl, position_of, screens, sign_of, start_game, start_lesson,
   thousand, watch, watch_lesson,
 }
 import ./rules/scale { stops }
@@ -95,11 +95,6 @@ test "the words and buttons fit at every point in a game, even with the longest 
   }
 
   expect misfits(tab) == []
-}
-
-fn is_in_sight(tab: BrowserTab, target: Str, window_height: Int) -> Bool {
-  box = tab.bounding_box(target)
-  box.y.round() >= 0.0 and (box.y + box.height).round() <= F64(window_height)
 }
 
 test "on a phone that's held sideways, the count plays in sight" {

@@ -171,6 +171,11 @@ pub fn resume(kept: Str, bowl: Int) -> BrowserTab {
   tab
 }
 
+pub fn is_in_sight(tab: BrowserTab, target: Str, window_height: Int) -> Bool {
+  box = tab.bounding_box(target)
+  box.y.round() >= 0.0 and (box.y + box.height).round() <= F64(window_height)
+}
+
 pub fn expected_points(guessed: Int, truth: Int) -> Int {
   percent = if guessed < truth { guessed * 100 / truth } else { truth * 100 / guessed }
   if percent < 90 { percent } else { 100 }

@@ -12,6 +12,7 @@ pub var kept: Game? = load_game()
 
 pub var current = Game(0)
 pub var has_begun = false
+pub var is_unsaved = false
 var demo_time = 0
 
 pub live demo_cue = demo.cue(@demo_time)
@@ -69,6 +70,7 @@ task keep_game {
   restart on @game_to_keep
 
   handover.keep_game(@game_to_keep?.written())
+  @is_unsaved = @game_to_keep is not none and handover.kept_game() is none
   history.discard_other_pages()
 }
 

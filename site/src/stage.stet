@@ -21,7 +21,7 @@ live description = match session.phase {
 // In a short window, reaching the slider or a button scrolls the picture out of sight.
 task show_each_picture {
   run while session.has_begun and session.phase is not :stopped | :guessing
-  restart on session.phase
+  restart on session.phase, session.is_unsaved
 
   Window.scroll_into_view("stage")
 }
@@ -35,12 +35,18 @@ task forget_scrolling {
 
 pub view Stage() {
   <div id="stage">
-    <canvas role="img" aria-label={@description} on.mount={await animate(element)}></canvas>
-    if session.phase == :reviewing {
-      <label>
-        <input type="checkbox" role="switch" checked={edit @is_logarithmic}/>"Log scale"
-      </label>
-    }
+    <div class="picture">
+      <canvas role="img" aria-label={@description} on.mount={await animate(element)}></canvas>
+      if session.phase == :reviewing {
+        <label>
+          <input type="checkbox" role="switch" checked={edit @is_logarithmic}/>"Log scale"
+        </label>
+      }
+    </div>
+    // This is part of the stage, so that it's in sight along with the picture or with the panel.
+    <div role="status">
+      if session.is_unsaved { <p>"This game isn't saved. A reload would lose it."</p> }
+    </div>
   </div>
 }
 

@@ -2,7 +2,8 @@
 import random
 import test_tabs { BrowserTab, css, wait }
 import ./player {
-  guess_and_skip, has_plain_welcome, offers, position_of, resume, start_game, thousand,
+  guess, guess_and_skip, has_plain_welcome, is_in_sight, offers, position_of, resume, screens,
+  start_game, thousand, watch, watch_closely,
 }
 import ./rules/game { kept_at_question }
 import ./rules/samples { with_cuts, with_thirds }
@@ -65,4 +66,59 @@ test "however the storage fills and empties, the page warns just while a game is
   wait(500ms)
   tab.click("Play again")
   expect is_warned(tab)
+}
+
+test "the warning is said once, takes no focus, and doesn't hold up the cook" {
+  set_time_limit(3m)
+  tab = start_game()
+  status = css("#stage [role=status]")
+  expect tab.count(status) == 1 and not is_warned(tab)
+  tab.focus("Sound")
+  tab.set_storage_full(true)
+  seen = watch_closely(tab, 250, _ => {
+    expect tab.texts(status) == [warning] and tab.is_focused("Sound")
+  })
+
+  expect seen.count() == 192 and (seen.move_time - 6 * 900).abs() < 250
+}
+
+test "the warning is in sight, and so is all that would be without it, whatever the screen" {
+  set_time_limit(8m)
+  tab = start_game()
+  tab.set_storage_full(true)
+  wait(2500ms)
+  var hidden = List<Text>()
+  for (width, height) in screens {
+    tab.resize(width, height)
+    tab.reload()
+    tab.click("Start cooking")
+    for step in 0..4 {
+      sights: List<Text> = match step {
+        0 if height > 480 => [css("canvas"), css(".figure")]
+        0 => [css("canvas")]
+        1 => {
+          _ = watch(tab)
+          ["Your guess", css("#question"), css(".figure")]
+        }
+        2 => {
+          guess(tab, thousand)
+          [css("canvas"), css(".figure")]
+        }
+        else => {
+          tab.click("Skip")
+          [css("canvas"), css("h2")]
+        }
+      }
+
+      wait(750ms)
+      for sight in sights + [css("#stage p")] {
+        if not is_in_sight(tab, sight, height) { hidden.push("{sight} at {width}×{height}") }
+      }
+
+      words = tab.bounding_box(css("#stage p"))
+      expect not tab.bounding_boxes(css("header, canvas, .dock")).any(box => box.overlaps(words))
+    }
+  }
+
+  expect hidden == []
 }
