@@ -1,5 +1,7 @@
 // Helpers that play the page as a person would, knowing only what it shows.
 import test_tabs { BrowserTab, css, open_tab, wait }
+import ./rules/bowl { Bowl }
+import ./rules/game { kept_at_question }
 import ./rules/scale { stops }
 
 // The moves that were called out, and the strands in hand and on the tray before the first and
@@ -170,6 +172,9 @@ pub fn resume(kept: Str, bowl: Int) -> BrowserTab {
   reload_and_go_back(tab, bowl)
   tab
 }
+
+// Opens a tab at the final question of a game whose first bowl is this one.
+pub fn at_question(bowl: Bowl) -> BrowserTab { resume(kept_at_question([], bowl), 1) }
 
 pub fn is_in_sight(tab: BrowserTab, target: Str, window_height: Int) -> Bool {
   box = tab.bounding_box(target)
