@@ -1,7 +1,7 @@
 // What can be seen of "Move by move".
 import test_tabs { BoundingBox, BrowserTab, css }
-import ./player { at_question, guess_and_skip, hundred }
-import ./rules/samples { taught, with_a_slow_start, with_cuts }
+import ./player { at_question, guess_and_skip, hundred, screens }
+import ./rules/samples { taught, with_a_slow_start, with_cuts, with_nine_millions }
 
 with test_tabs
 
@@ -57,4 +57,21 @@ test "on a sideways phone, the working opens with its headings, and the rest can
     tab.press("enter")
     expect tab.count(css("dialog")) == 0 and tab.is_focused("Move by move")
   }
+}
+
+test "the working opens with its headings and Close on every screen, however long it is" {
+  set_time_limit(5m)
+  wild = taught([10_000_000, 5, 10_000_000, 5, 10_000_000], with_nine_millions(5))
+  bowl = each(with_cuts(5), taught([90], with_cuts(5)), with_nine_millions(5), wild)
+  tab = at_question(bowl)
+  guess_and_skip(tab, 185)
+  var hidden = List<Text>()
+  for (width, height) in screens {
+    tab.resize(width, height)
+    tab.click("Move by move")
+    hidden.append(out_of_sight(tab, (width, height)).map(part => "{part} at {width}×{height}"))
+    tab.click("Close")
+  }
+
+  expect hidden == []
 }

@@ -28,6 +28,18 @@ pub fn with_a_late_toss(guess: Strands) -> Bowl {
 
 expect with_a_slow_start(5).routine.count() == 1152 and with_a_late_toss(5).routine.count() == 128
 
+pub fn with_nine_millions(guess: Strands) -> Bowl {
+  moves: List<Move> = [
+    :thirds, :toss, :thirds, :fold, :toss, :fold, :toss, :toss, :fold, :toss, :thirds, :thirds,
+    :fold, :fold, :thirds, :join, :thirds, :fold, :fold, :cut, :thirds, :toss, :thirds, :thirds,
+    :thirds, :thirds, :join, :thirds,
+  ]
+
+  Bowl { routine: scripted(4, moves), guess }
+}
+
+expect with_nine_millions(5).routine.count() == 9_139_392
+
 // The same bowl in a lesson, with a guess after move 5, another after move 10, and so on.
 pub fn taught(guesses: [Strands], bowl: Bowl) -> Bowl {
   answers = List.filled_by(guesses.size, i => Answer { moves: 5 * (i + 1), guess: guesses[i] })
