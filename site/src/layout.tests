@@ -5,8 +5,8 @@ import ./art/ink { gold, teal }
 import ./audience { Audience, Stroke }
 import ./pixels { graph_point }
 import ./player {
-  guess, guess_and_skip, is_in_sight, play_bowl, position_of, screens, sign_of, start_game, start_lesson,
-  thousand, watch, watch_lesson,
+  guess, guess_and_skip, is_in_sight, play_bowl, position_of, screens, sign_of, start_game,
+  start_lesson, thousand, watch, watch_lesson,
 }
 import ./rules/scale { stops }
 import ./spectator { Memory, Spectator, touches, words_in, words_under }

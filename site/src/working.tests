@@ -1,6 +1,7 @@
 // What can be seen of "Move by move".
 import test_tabs { BoundingBox, BrowserTab, css }
 import ./player { at_question, guess_and_skip, hundred, screens }
+import ./rules/bowl { Answer, Bowl }
 import ./rules/samples { taught, with_a_slow_start, with_cuts, with_nine_millions }
 
 with test_tabs
@@ -41,7 +42,15 @@ fn out_of_sight(tab: BrowserTab, window: (Int, Int)) -> List<Text> {
 
 test "on a sideways phone, the working opens with its headings, and the rest can be scrolled to" {
   set_time_limit(3m)
-  (bowl, count) = each((with_cuts(5), "192"), (taught([10, 100], with_a_slow_start(5)), "1,152"))
+
+  // There are too few strands for a stop after move 5.
+  lesson = Bowl {
+    ..with_a_slow_start(5),
+    is_lesson: true,
+    answers: [Answer { moves: 10, guess: 100 }],
+  }
+
+  (bowl, count) = each((with_cuts(5), "192"), (lesson, "1,152"))
   tab = at_question(bowl)
   guess_and_skip(tab, hundred)
   for window in [(667, 331), (844, 340)] {

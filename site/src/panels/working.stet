@@ -31,13 +31,14 @@ pub view Working(bowl: Bowl, on.close) {
   live one_page = data_table.Query { page_size: bowl.routine.stages.size }
   live rows = data_table.table(steps(bowl), step => step.move, @columns, query: @one_page)
 
-  // A lesson's note is longer, and Close should still fit a small phone.
-  live height = if bowl.is_lesson { 45 } else { 55 }
-
-  <dialog.Dialog aria-label="Move by move" on.close={on.close()}>
+  <dialog.Dialog class="working" aria-label="Move by move" on.close={on.close()}>
     <div class="panel">
-      <h2>"Move by move"</h2>
-      <data_table.Table table={@rows} label="Moves" cards={false} style.max-height="{@height}dvh">
+      // The dialog opens scrolled to whatever has the focus, so that's at its top.
+      <div class="title">
+        <h2>"Move by move"</h2>
+        <button autofocus on.click={on.close()}>"Close"</button>
+      </div>
+      <data_table.Table table={@rows} label="Moves" cards={false} style.max-height="55dvh">
         view cell(step, field) {
           if field == "felt" and step.is_guess {
             <b class="gut"><span role="img" aria-label="Your guess:">"★"</span>" {step.felt}"</b>
@@ -54,7 +55,6 @@ pub view Working(bowl: Bowl, on.close) {
           "Your gut's counts are worked back from your guess, as if you misjudged every move alike."
         }
       </p>
-      <button autofocus on.click={on.close()}>"Close"</button>
     </div>
   </dialog.Dialog>
 }
