@@ -2,7 +2,7 @@
 import test_tabs { BrowserTab, becomes_true, css, wait }
 import ./art/ink { dough }
 import ./audience { Audience }
-import ./player { at_question, guess, hundred }
+import ./player { at_question, guess, hundred, screens }
 import ./rules/bowl { Bowl }
 import ./rules/routine { Move, scripted }
 import ./rules/samples { with_nine_millions }
@@ -11,9 +11,18 @@ import ./spectator { Memory, Spectator, words_in }
 with test_tabs
 with Audience, Memory = Spectator()
 
-fn multiplied(start: routine.Handful, folds: Size, thirds: Size) -> Bowl {
-  moves = List<Move>.filled(folds, :fold) + List<Move>.filled(thirds, :thirds)
-  Bowl { routine: scripted(start, moves), guess: 5 }
+// Folds, and then thirds.
+fn making(count: Int) -> Bowl {
+  var start = count, moves = List<Move>()
+  while start > 5 {
+    move: Move = if start % 3 == 0 { :thirds } else { :fold }
+    start /= if move == :thirds { 3 } else { 2 }
+    moves.insert(0, move)
+  }
+
+  made = scripted(start, moves)
+  expect made.count() == count
+  Bowl { routine: made, guess: 5 }
 }
 
 // The count rests on its total for a second and a half, so this leaves the frames short.
@@ -47,9 +56,22 @@ fn read_labels(tab: BrowserTab, width: Int, height: Int) -> List<Int> {
 test "on a phone, each of ten sheaves has a whole label" {
   set_time_limit(3m)
   (bowl, full, rest) =
-    each((with_nine_millions(5), 1_000_000, 139_392), (multiplied(3, 4, 9), 100_000, 44_784))
+    each((with_nine_millions(5), 1_000_000, 139_392), (making(944_784), 100_000, 44_784))
   tab = finish_count(bowl)
   for (width, height) in [(320, 568), (667, 331)] {
     expect read_labels(tab, width, height) == List<Int>.filled(9, full) + [rest]
   }
+}
+
+test "on every screen, a close-up's labels are whole and add up to the count" {
+  set_time_limit(8m)
+
+  // The long labels have from six to ten sheaves. 81 and 6 have lone strands.
+  count = each([
+    5_242_880, 6_291_456, 7_864_320, 8_388_608, 9_437_184, 531_441, 655_360, 786_432, 885_735,
+    983_040, 93_312, 98_415, 9720, 972, 81, 6,
+  ])
+
+  tab = finish_count(making(count))
+  for (width, height) in screens { expect read_labels(tab, width, height).sum() == count }
 }
