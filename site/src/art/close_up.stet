@@ -1,6 +1,7 @@
 // The count. The view dives into the bundle's cut end, and backs out as the strands are counted.
 import ../rules/routine { Strands }
 import ../rules/timing { Timeline }
+import ./axis
 import ./geometry { Point, at, ease }
 import ./ink { Frame, Pen, disc, faded, slab }
 import ./sheaves { Sheaf }
@@ -10,6 +11,9 @@ import ./sheaves { Sheaf }
 const zoomed_detail = 9.0
 const whole_detail = 4.5
 
+// The key's two lines end above the highest label.
+const key_corners = [at(12.0, 8.0), at(12.0, 37.0)]
+
 table Shade    | strand: Str | wrapper: Str {
   uncounted    | "#94866f"   | "rgb(200 120 70 / 0.07)"
   guessed      | ink.teal    | "rgb(111 216 208 / 0.17)"
@@ -17,18 +21,37 @@ table Shade    | strand: Str | wrapper: Str {
 }
 
 // `reach` is the radius, in strands, that fills the picture around `focus`.
-data Shot { frame: Frame, focus: Point, reach: F64, detail: F64, counted: Int, guess: Int }
+data Shot {
+  frame: Frame,
+  focus: Point,
+  reach: F64,
+  detail: F64,
+  total: Int,
+  counted: Int,
+  guess: Int,
+}
+
+data Label { text: Text, center: Point, size: F64 }
 
 pub fn draw(pen: Pen, frame: Frame, total: Strands, guess: Strands, elapsed: Int, is_calm: Bool) {
   nest = sheaves.nested_firsts(total)
   level = level_at(timing.of_count(total), elapsed, F64(nest.size - 1), is_calm)
   (focus, reach) = aim(nest, level)
   detail = if level == F64(nest.size - 1) { whole_detail } else { zoomed_detail }
-  shot = Shot { frame, focus, reach, detail, counted: timing.counted_by(elapsed, total), guess }
+  shot = Shot {
+    frame,
+    focus,
+    reach,
+    detail,
+    total,
+    counted: timing.counted_by(elapsed, total),
+    guess,
+  }
+
   slab(pen, at(0.0, 0.0), frame.width, frame.height, ink.night)
   shot.draw_sheaf(pen, sheaves.whole(total))
-  if shot.counted > 0 { ink.key(pen, "Within your guess", at(12.0, 12.0), ink.teal) }
-  if shot.counted > guess { ink.key(pen, "Beyond it", at(12.0, 44.0), ink.gold) }
+  if shot.counted > 0 { ink.key(pen, "Within your guess", key_corners[0], ink.teal) }
+  if shot.counted > guess { ink.key(pen, "Beyond it", key_corners[1], ink.gold) }
 }
 
 // Level 0 shows the first ten strands, level 1 the first hundred, and `top` the whole bundle. For
@@ -72,18 +95,31 @@ fn Shot.draw_sheaf(self, pen: Pen, sheaf: Sheaf) {
   parts = sheaf.parts()
   for part in parts { @draw_sheaf(pen, part) }
 
-  // Only the parts that are one size down from the whole picture are labeled.
+  // Only the parts that are one size down from the whole picture are labeled. Single strands are
+  // only labeled in the whole bundle, whose labels have to add up to the count.
+  if parts[0].strands == 1 and sheaf.strands != @total { return }
   size = parts[0].radius / @reach
   faded(pen, min((size - 0.15) * 25.0, (0.65 - size) * 8.0), () => {
-    for part in parts { @draw_label(pen, part) }
+    for label in @labels(parts, (text, type_size) => ink.tag_width(pen, text, type_size)) {
+      ink.tag(pen, label.text, label.center, label.size, ink.dough)
+    }
   })
 }
 
-fn Shot.draw_label(self, pen: Pen, sheaf: Sheaf) {
-  if sheaf.strands == 1 or @shade_of(sheaf) == :uncounted { return }
-  (center, radius) = @locate(sheaf) else return
-  rim = center.plus(at(0.0, radius))
-  ink.tag(pen, sheaf.strands.with_commas(), rim, (radius * 0.24).clamp(11.0, 22.0), ink.dough)
+// A label that's wider than its sheaf could reach its neighbor's, so a full sheaf then has a short
+// one. Only the last part can be less than full, and that has every digit.
+fn Shot.labels(self, parts: [Sheaf], width_of: fn(Str, F64) -> F64) -> List<Label> {
+  var found = List<Label>()
+  for part in parts {
+    if @shade_of(part) == :uncounted { continue }
+    (center, radius) = @locate(part) else continue
+    (digits, size) = (part.strands.with_commas(), (radius * 0.24).clamp(11.0, 22.0))
+    is_short = part.strands == parts[0].strands and width_of(digits, size) > 2.0 * radius
+    text = if is_short { axis.short(part.strands) } else { digits }
+    found.push(Label { text, center: center.plus(at(0.0, radius)), size })
+  }
+
+  found
 }
 
 // A sheaf takes its color from its last strand.

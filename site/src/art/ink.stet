@@ -116,10 +116,14 @@ fn pill(pen: Pen, corner: Point, width: F64, height: F64) {
 
 // Words on a dark pill, which can be read over anything.
 pub fn tag(pen: Pen, text: Str, center: Point, size: F64, color: Str) {
-  width = text_width(pen, text, label_font(size)) + size
+  width = tag_width(pen, text, size)
   corner = center.minus(at(width / 2.0, size * 0.8))
   pill(pen, corner, width, size * 1.5)
   write(pen, text, center, label_font(size), color)
+}
+
+pub fn tag_width(pen: Pen, text: Str, size: F64) -> F64 {
+  text_width(pen, text, label_font(size)) + size
 }
 
 // One line of a picture's key, which says what a color means.
