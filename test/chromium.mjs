@@ -1,5 +1,5 @@
 // Serves the built site on the loopback address, and drives a tab of Chromium. It's for what a
-// page test can't do, such as going to another site.
+// page test can't do, such as going to another site or changing the browser's font size.
 import { spawn } from "node:child_process";
 import { mkdtempSync, readFile, rmSync } from "node:fs";
 import { createServer } from "node:http";
@@ -105,15 +105,28 @@ class Tab {
     return this.send("Emulation.setDeviceMetricsOverride", metrics);
   }
 
+  // This is the browser's own setting, which is 16 unless it's been changed.
+  setFontSize(standard) { return this.send("Page.setFontSizes", { fontSizes: { standard } }); }
+
   // From the next page on, each frame takes the game on by a quarter of a second, its most.
   async hurry() {
     const source = `{
       const request = requestAnimationFrame;
-      window.requestAnimationFrame = draw => request(time => draw(time * 20));
+      window.requestAnimationFrame = draw => request(time => draw(window.pausedAt ?? time * 20));
     }`;
 
     await this.send("Page.enable");
     await this.send("Page.addScriptToEvaluateOnNewDocument", { source });
+  }
+
+  // Stops a hurried page's clock, at the first frame that shows this text.
+  pauseAt(text) {
+    return this.run(async text => {
+      let time;
+      do time = await new Promise(requestAnimationFrame);
+      while (!document.body.innerText.includes(text));
+      window.pausedAt = time;
+    }, text);
   }
 
   buttons() {
