@@ -38,10 +38,19 @@ dialog th { background: var(--panel); }
 .buttons { display: flex; flex: none; flex-wrap: wrap; gap: 0.5rem; }
 .figure { font: 700 2.6rem/1.1 var(--font-heading); font-variant-numeric: lining-nums tabular-nums; }
 
-@media (max-width: 720px) {
+/*
+  This is 720 pixels at the usual font size, and larger text gets the phone's layout sooner. There,
+  padding doesn't grow with the text, and type that can't wrap stops growing when it fills its row.
+*/
+@media (max-width: 45em) {
   h2 { font-size: 1.35rem; }
   .spread { flex-direction: column; align-items: stretch; }
-  dialog { max-width: calc(100% - 1rem); padding: 1rem 0.75rem; }
-  dialog :is(th, td) { padding-inline: 0.2rem !important; font-size: 0.8rem; }
+  .figure { font-size: min(2.6rem, 13vw); }
+  dialog { max-width: calc(100% - 16px); padding: 1rem 12px; }
+
+  /* The table reaches into the dialog's padding, by an amount that would grow with the text. */
+  dialog :has(> table) { margin-inline: -10px; padding-inline: 10px; }
+  dialog :is(th, td) { padding-inline: 3px !important; font-size: min(0.8rem, 4vw); }
+  dialog td { white-space: normal; }
   .buttons > button { flex: 1 1 auto; padding-inline: 0.5rem; }
 }

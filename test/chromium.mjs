@@ -122,10 +122,12 @@ class Tab {
   // Stops a hurried page's clock, at the first frame that shows this text.
   pauseAt(text) {
     return this.run(async text => {
-      let time;
-      do time = await new Promise(requestAnimationFrame);
-      while (!document.body.innerText.includes(text));
-      window.pausedAt = time;
+      for (let frame = 0; frame < 2000; frame++) {
+        const time = await new Promise(requestAnimationFrame);
+        if (document.body.innerText.includes(text)) return window.pausedAt = time;
+      }
+
+      throw new Error(`"${text}" never showed`);
     }, text);
   }
 

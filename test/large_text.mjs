@@ -47,8 +47,7 @@ const scenes = {
     await tab.slideTo(185);
   }],
   "a count": [kept(game, 6, { counting: 10_000_000 }), async tab => {
-    await goBack(tab, 7);
-    await tab.pauseAt("9,447,840");
+    await Promise.all([tab.pauseAt("9,447,840"), goBack(tab, 7)]);
   }],
   "a review": [kept(game, 6, "reviewing"), tab => goBack(tab, 7)],
   "a lesson's review": [kept(lesson, 5, "reviewing"), tab => goBack(tab, 6)],

@@ -17,20 +17,20 @@ h1 em { color: var(--truth); }
 .bowls { display: flex; gap: 5px; margin: 0; padding: 0; list-style: none; }
 
 .bowls li {
-  width: 36px;
-  height: 23px;
+  width: 3em;
+  height: 1.92em;
   margin: 0;
   border: 2px solid var(--rule);
-  border-radius: 3px 3px 18px 18px;
-  font-size: 0.75rem;
+  border-radius: 3px 3px 1.5em 1.5em;
+  font-size: min(0.75rem, 3.75vw);
   font-weight: 700;
-  line-height: 17px;
+  line-height: 1.42;
   text-align: center;
 }
 
 .bowls .current { border-color: var(--truth); }
 .bowls .served { border-color: var(--dough); background: var(--dough); color: var(--night); }
-.score { min-width: 5.2rem; font-weight: 700; text-align: right; }
+.score { min-width: 5.2em; font-weight: 700; text-align: right; white-space: nowrap; }
 
 main {
   display: flex;
@@ -52,14 +52,14 @@ main {
   outline: none;
 }
 
-@media (max-width: 720px) {
-  .page { padding: 0 0.5rem 0.5rem; }
-  header { gap: 0 0.5rem; padding: 0.25rem 0.25rem 0.5rem; }
-  h1 { font-size: 1.3rem; }
-  .progress { order: 1; width: 100%; }
+@media (max-width: 45em) {
+  .page { padding: 0 8px 8px; }
+  header { gap: 0 8px; padding: 4px 4px 8px; }
+  h1 { flex: 1; font-size: 1.3rem; }
+  .progress { order: 1; gap: 8px; width: 100%; }
   .bowls { flex: 1; gap: 3px; }
-  .bowls li { width: min(32px, 8vw); }
-  .dock { min-height: 18.75rem; padding: 0.9rem 1rem; }
+  .bowls li { flex: 1; width: auto; max-width: 2.67em; }
+  .dock { min-height: 18.75rem; padding: 0.9rem 16px; }
 
   /* The warning above would push centered words out of sight. */
   .dock.warned { align-content: start; }

@@ -1,7 +1,9 @@
 #stage { display: flex; flex: 1; flex-direction: column; }
-.picture { position: relative; flex: 1; min-height: 15rem; background: var(--night); }
+
+/* The picture's words are measured in pixels, and so are its height and the switch among them. */
+.picture { position: relative; flex: 1; min-height: 240px; background: var(--night); }
 canvas { position: absolute; width: 100%; height: 100%; }
-label { position: absolute; top: 0.75rem; right: 1.25rem; color: var(--faint); font-size: 0.85rem; }
+label { position: absolute; top: 12px; right: 20px; color: var(--faint); font-size: 13.6px; }
 
 p {
   padding: 0.25rem;
@@ -14,6 +16,6 @@ p {
 
 /* A short window has little to spare, so the picture gives up some room for the warning. */
 @media (max-height: 480px) {
-  #stage:has(p) .picture { min-height: 14.25rem; }
+  #stage:has(p) .picture { min-height: 228px; }
   p { padding-block: 0; }
 }

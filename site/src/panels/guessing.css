@@ -45,7 +45,13 @@ input:focus-visible { --halo: 0 0 0 2px var(--gut); }
 
 /* The thumb's center stops half a thumb short of each end, and so do the marks. */
 .marks { position: relative; height: 1.2rem; margin-inline: calc(var(--thumb) / 2); }
-.marks span { position: absolute; translate: -50%; color: var(--faint); font-size: 0.8rem; }
+
+.marks span {
+  position: absolute;
+  translate: -50%;
+  color: var(--faint);
+  font-size: min(0.8rem, 4vw);
+}
 
 .marks span::before {
   content: "";
@@ -57,6 +63,6 @@ input:focus-visible { --halo: 0 0 0 2px var(--gut); }
   pointer-events: none;
 }
 
-@media (max-width: 720px) {
-  .reading { flex-direction: row; }
+@media (max-width: 45em) {
+  .reading { flex-direction: row; gap: 12px; }
 }

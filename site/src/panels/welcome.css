@@ -14,7 +14,7 @@ li {
 .showing { border-color: var(--truth); background: rgb(255 194 75 / 0.12); }
 small { color: var(--faint); }
 
-@media (max-width: 720px) {
+@media (max-width: 45em) {
   li { padding: 0.3rem 0.5rem; }
   small { font-size: 0.75rem; }
 }
