@@ -56,7 +56,8 @@ class Tab {
       .filter(it => it.type === "page").map(it => it.targetId);
     const before = await tabs();
     await this.send("Runtime.evaluate", { expression: "void open('/')", userGesture: true });
-    const copy = await Tab.attach(this.browser, this.port, (await tabs()).find(id => !before.includes(id)));
+    const opened = (await tabs()).find(id => !before.includes(id));
+    const copy = await Tab.attach(this.browser, this.port, opened);
     await copy.shows("Start cooking");
     return copy;
   }
@@ -87,7 +88,8 @@ class Tab {
   async #leave(method, params) {
     const origin = await this.run(() => performance.timeOrigin);
     await this.send(method, params);
-    await this.until(old => performance.timeOrigin !== old && !!document.querySelector("p"), origin);
+    const hasArrived = old => performance.timeOrigin !== old && !!document.querySelector("p");
+    await this.until(hasArrived, origin);
   }
 
   visit(url) { return this.#leave("Page.navigate", { url }); }

@@ -28,6 +28,6 @@ export function bowl(routine, guess, guessAt) {
 export function kept(bowl, round, phase, more = {}) {
   const { routine, is_lesson, answers } = bowl;
   const served = Array(phase === "reviewing" ? round + 1 : round).fill(bowl);
-  const game = { luck: [1, 2, 3, 4], is_lesson, served, round, routine, answers, phase, elapsed: 0 };
-  return JSON.stringify({ ...game, ...more });
+  const game = { luck: [1, 2, 3, 4], is_lesson, served, round, routine, answers, phase };
+  return JSON.stringify({ ...game, elapsed: 0, ...more });
 }

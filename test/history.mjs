@@ -57,7 +57,7 @@ async function wander(tab, hasNeighbors) {
       return "game" in sessionStorage ? document.querySelectorAll(".served").length : null;
     });
 
-    const isWarned = await tab.run(() => document.body.innerText.includes("This game isn't saved."));
+    const isWarned = await tab.run(() => document.body.innerText.includes("isn't saved"));
     assert.equal(isWarned, offered === null && next !== "See the bill");
   }
 

@@ -73,8 +73,8 @@ await withTab(async tab => {
       await tab.setFontSize(size);
       for (const [width, height] of screens) {
         await tab.resize(width, height);
-        const faults = await tab.run(misfits);
-        if (faults.length > 0) found.push(`${name}, ${size}px, ${width}×${height}: ${faults.join(", ")}`);
+        const faults = (await tab.run(misfits)).join(", ");
+        if (faults !== "") found.push(`${name}, ${size}px, ${width}×${height}: ${faults}`);
       }
     }
   }

@@ -24,10 +24,11 @@ export async function misfits() {
   const boxOf = element => element.getBoundingClientRect().toJSON();
   const isAcross = (box, outer) => outer.left - 0.5 <= box.left && box.right <= outer.right + 0.5;
   const isDown = (box, outer) => outer.top - 0.5 <= box.top && box.bottom <= outer.bottom + 0.5;
+  const isInside = (box, outer) => isAcross(box, outer) && isDown(box, outer);
   const scrolls = element => getComputedStyle(element).overflowY === "auto";
 
-  for (const element of [document.documentElement, ...document.querySelectorAll("main, dialog, :has(> table)")]) {
-    if (element.scrollWidth > element.clientWidth) faults.add(`<${element.localName}> scrolls sideways`);
+  for (const box of document.querySelectorAll("html, main, dialog, :has(> table)")) {
+    if (box.scrollWidth > box.clientWidth) faults.add(`<${box.localName}> scrolls sideways`);
   }
 
   // Each word has to be on one line, and inside all that holds it, unless it's scrolled away.
@@ -43,14 +44,19 @@ export async function misfits() {
 
       // A line's box is taller than its letters. The slider's marks need a gap to be told apart.
       const { left, right, top, bottom, height } = boxOf(range), isMark = parent.closest(".marks");
-      const gap = isMark ? 2 : 0;
-      const word = { text, parent, left: left - gap, right: right + gap, top: top + height / 5, bottom: bottom - height / 5 };
-      let isScrolledAway = false;
-      for (let holder = isMark ? parent.closest(".dock") : parent; root.contains(holder); holder = holder.parentElement) {
+      const [gap, slack] = [isMark ? 2 : 0, height / 5];
+      const word = {
+        text, parent, left: left - gap, right: right + gap, top: top + slack, bottom: bottom - slack
+      };
+
+      // The marks hang off the ends of the slider, so only the panel has to hold them.
+      let holder = isMark ? parent.closest(".dock") : parent, isScrolledAway = false;
+      for (; root.contains(holder); holder = holder.parentElement) {
         if (getComputedStyle(holder).display === "contents") continue;
-        const isInside = isDown(word, boxOf(holder));
-        if (scrolls(holder) && !isInside) isScrolledAway = true;
-        if (!isAcross(word, boxOf(holder)) || !isInside && !isScrolledAway) faults.add(`"${text}" is cut`);
+        const isLevel = isDown(word, boxOf(holder));
+        isScrolledAway ||= scrolls(holder) && !isLevel;
+        const isWhole = isAcross(word, boxOf(holder)) && (isLevel || isScrolledAway);
+        if (!isWhole) faults.add(`"${text}" is cut`);
       }
 
       if (!isScrolledAway) things.push(word);
@@ -63,7 +69,7 @@ export async function misfits() {
     for (const { text, left, right, top, bottom } of window.lettering) {
       const { x, y } = picture;
       things.push({ text, left: x + left, right: x + right, top: y + top, bottom: y + bottom });
-      if (!isAcross(things.at(-1), picture) || !isDown(things.at(-1), picture)) faults.add(`"${text}" is cut`);
+      if (!isInside(things.at(-1), picture)) faults.add(`"${text}" is cut`);
     }
   }
 
@@ -89,7 +95,7 @@ export async function misfits() {
   };
 
   for (const button of panel.querySelectorAll("button")) {
-    if (!isAcross(boxOf(button), room) || !isDown(boxOf(button), room)) faults.add(`"${button.innerText}" strays`);
+    if (!isInside(boxOf(button), room)) faults.add(`"${button.innerText}" strays`);
   }
 
   for (const part of dialog?.querySelectorAll("h2, th, tbody tr:first-child") ?? []) {
