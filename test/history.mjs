@@ -117,6 +117,9 @@ async function wander(tab, hasNeighbors) {
   await tab.resize(390, 700);
   await tab.hurry();
   await tab.visit(tab.home);
+
+  // The storage fills up before the first page has ever been left.
+  for (const step of ["play with the storage full", "open again", "play", "back"]) await take(step);
   for (let round = 1; round <= 14; round++) {
     await take(round === 8 ? "play to the bill" : oneOf(plays));
     for (let left = oneOf([1, 2, 3]); left > 0; left--) await take(oneOf(moves()));
