@@ -13,6 +13,15 @@ function oneOf(choices) {
   return choices[luck % choices.length];
 }
 
+// These steps are rare at random. The storage fills up before the first page has ever been left,
+// and while a copy is made. Then a page has to drop a later game that it has never held.
+const opening = [
+  "play with the storage full", "open again", "play", "back", "play with the storage full",
+  "leave while a copy of the tab begins a lesson",
+  "play", "reload", "play with the storage full", "open again", "play", "back",
+  "play with the storage full", "open again",
+];
+
 // Chromium keeps a visit's own copy of the tab's storage for as long as another of the site's
 // pages is left over from that visit. With `hasNeighbors`, one always is.
 async function wander(tab, hasNeighbors) {
@@ -118,8 +127,7 @@ async function wander(tab, hasNeighbors) {
   await tab.hurry();
   await tab.visit(tab.home);
 
-  // The storage fills up before the first page has ever been left.
-  for (const step of ["play with the storage full", "open again", "play", "back"]) await take(step);
+  for (const step of hasNeighbors ? opening : []) await take(step);
   for (let round = 1; round <= 14; round++) {
     await take(round === 8 ? "play to the bill" : oneOf(plays));
     for (let left = oneOf([1, 2, 3]); left > 0; left--) await take(oneOf(moves()));

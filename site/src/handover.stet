@@ -12,8 +12,8 @@ const game_key = "game"
 const note_key = "note"
 const time_key = "note-time"
 
-// This is there while a page is showing, so a page that finds it is in a duplicated tab, which
-// needs a note of its own.
+// This is "1" while a page is showing, and then "0". So a page that finds a "1" is in a duplicated
+// tab, which needs a note of its own.
 const showing_key = "showing"
 
 // Nothing says when a tab has gone for good, so only the newest tabs' notes are kept.
@@ -31,21 +31,33 @@ pub fn kept_game() -> Text? {
 
 // The browser may refuse, and there's then no kept game.
 pub fn keep_game(game: Str?) {
-  set_or_drop(:session, game_key, game)
   if Storage.get(:session, note_key) is some(key) { set_or_drop(:local, key, none) }
+  set_or_drop(:session, time_key, none)
+
+  // An old view passes on only what changes in it, so it can't drop a game that it doesn't have.
+  set_or_drop(:session, game_key, "")
+  set_or_drop(:session, game_key, game)
 }
 
+// The storage may fill up later, so this takes the room that `leave` needs. The note has no key
+// yet, and blanks stand in for one.
 pub fn arrive() {
-  if Storage.get(:session, showing_key) is not none { set_or_drop(:session, note_key, none) }
-  set_or_drop(:session, showing_key, "yes")
+  is_new = Storage.get(:session, showing_key) != "0"
+  set_or_drop(:session, showing_key, "1")
+  if is_new { set_or_drop(:session, note_key, " ".repeat(64)) }
 }
 
 pub fn leave() {
+  set_or_drop(:session, showing_key, "0")
+  write_note()
+}
+
+pub fn write_note() {
   (time, game) = ("{Clock.now().ms()}", kept_game())
-  key = Storage.get(:session, note_key) else "{note_prefix}{time}-{page.uuid()}"
-  set_or_drop(:session, showing_key, none)
-  if Storage.get(:session, game_key) == game { set_or_drop(:session, time_key, time) }
+  known = Storage.get(:session, note_key) else ""
+  key = if known.is_blank() { "{note_prefix}{time}-{page.uuid()}" } else { known }
   _ = Storage.set(:session, note_key, key)
+  if Storage.get(:session, game_key) == game { set_or_drop(:session, time_key, time) }
   others = Storage.keys(:local).filter(other => other.starts_with(note_prefix) and other != key)
   for oldest in 0..=others.size - most_notes { set_or_drop(:local, others[oldest], none) }
   set_or_drop(:local, key, if game is some(text) { "{time} {text}" } else { time })

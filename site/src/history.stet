@@ -30,11 +30,12 @@ pub fn discard_other_pages() {
   unnamed.close()
 }
 
-// The next page can load before this one is hidden, if it's in another process.
-task hand_over_early {
+// The next page can arrive before this one is hidden, so this one leaves at the first sign.
+task leave_early {
   loop {
-    await Window.wait_for(["beforeunload"])
+    await Window.wait_for(["beforeunload", "pagehide"])
     handover.leave()
+    await Window.wait_for(["pageshow"])
   }
 }
 
@@ -42,7 +43,9 @@ task hand_over_early {
 pub fn wait_until_outdated() {
   loop {
     await Window.wait_for(["pagehide"])
-    handover.leave()
+
+    // The game may have gone on while the next page was loading.
+    handover.write_note()
     as_left = handover.kept_game()
     await Window.wait_for(["pageshow"])
     handover.arrive()
