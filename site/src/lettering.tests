@@ -5,9 +5,10 @@ import ./art/ink { dough, faint, gold, teal }
 import ./audience { Audience }
 import ./pixels { color_at, graph_point, is_bright, is_gold, is_teal }
 import ./player {
-  Seen, guess, guess_and_skip, hundred, play_bowl, sign_of, start_game, thousand, watch,
+  Seen, at_question, guess, guess_and_skip, hundred, play_bowl, sign_of, start_game, thousand, watch,
   watch_closely,
 }
+import ./rules/samples { taught, with_cuts, with_thirds }
 import ./spectator { Memory, Spectator, words, words_in, words_near }
 
 with test_tabs
@@ -101,6 +102,22 @@ test "a wide graph spells out its moves, and has each figure where it belongs" {
   tab.click("Log scale")
   wait(250ms)
   expect axis_labels(tab, 4) == ["1", "10", "100", "1k"]
+}
+
+test "a lesson's key says how many guesses the gut's line is from, where there's room" {
+  set_time_limit(3m)
+  (bowl, key) = each(
+    (taught([90], with_cuts(5)), "Your gut, from your guesses"),
+    (taught([], with_thirds(5)), "Your gut, from your guess"),
+  )
+  tab = at_question(bowl)
+  guess_and_skip(tab, hundred)
+  tab.resize(1000, 800)
+  wait(1s)
+  expect words_in(teal) == ["100", key]
+  tab.resize(375, 667)
+  wait(250ms)
+  expect words_in(teal) == ["100", "Your gut"]
 }
 
 test "on a small phone, the key doesn't cover a guess at the top of the graph" {

@@ -68,6 +68,20 @@ test "a kept game waits through more reloads, and nothing of it shows until it's
   expect tab.screen() == review
 }
 
+test "Log scale lasts from bowl to bowl, but a reload turns it off and closes the working" {
+  set_time_limit(3m)
+  tab = start_game()
+  play_to_review(tab, 1)
+  tab.click("Log scale")
+  tab.click("Next bowl")
+  _ = play_bowl(tab, thousand)
+  expect tab.is_checked("Log scale")
+  tab.click("Move by move")
+  expect tab.count(css("dialog")) == 1
+  reload_and_go_back(tab, 2)
+  expect not tab.is_checked("Log scale") and tab.count(css("dialog")) == 0
+}
+
 // Plays for exactly 400 points, and returns all that each review and the bill showed.
 fn play_for_400(tab: BrowserTab, is_reloaded: Bool) -> List<Text> {
   var shown = List<Text>()

@@ -1,16 +1,21 @@
-import test_tabs
-import ./player { guess_and_skip, play_bowl, start_game, watch_closely }
+import test_tabs { css }
+import ./player { at_question, guess_and_skip, play_bowl, position_of, start_game, watch_closely }
+import ./rules/samples { with_cuts }
 import ./spectator { Memory, Spectator }
 
 with test_tabs
 with Audience, Memory = Spectator()
+
+fn new_notes() -> Text {
+  Memory.new_notes().map(frequency => frequency.to_fixed(0)).join(" ")
+}
 
 test "each move plays its own tune once, and nothing plays with the sound off" {
   set_time_limit(3m)
   tab = start_game()
   var tunes = List<Text>()
   seen = watch_closely(tab, 250, so_far => {
-    notes = Memory.new_notes().map(frequency => frequency.to_fixed(0)).join(" ")
+    notes = new_notes()
     if not notes.is_empty() { tunes.push("{so_far.moves.size}. {notes}") }
   })
 
@@ -21,11 +26,18 @@ test "each move plays its own tune once, and nothing plays with the sound off" {
 
   // A guess of 200 gets full points for these 192, and so the whole of a C major chord.
   guess_and_skip(tab, 44)
-  expect Memory.new_notes().map(frequency => frequency.to_fixed(0)).join(" ")
-    == "262 330 392 523 659"
+  expect new_notes() == "262 330 392 523 659"
 
   tab.click("Sound")
   tab.click("Next bowl")
   _ = play_bowl(tab, 44)
   expect Memory.new_notes().is_empty()
+}
+
+test "a review plays more of its chord for more points" {
+  set_time_limit(3m)
+  (guessed, score, chord) = each((10_000, "1 point", "262"), (100, "52 points", "262 330 392"))
+  tab = at_question(with_cuts(5))
+  guess_and_skip(tab, position_of(guessed))
+  expect tab.texts(css(".score")) == [score] and new_notes() == chord
 }

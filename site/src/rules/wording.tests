@@ -4,7 +4,19 @@ import ./trouble { ranked, trouble }
 expect miss(50, 100) == "2.0× too low" and miss(200, 100) == "2.0× too high"
 expect miss(95, 100) == "spot on" and miss(85, 100) == "1.2× too low"
 expect miss(100, 997) == "10× too low" and miss(5, 6000) == "1,200× too low"
-expect rank(0) == "Dishwasher" and rank(700) == "Master of the dragon's beard"
+
+test rank {
+  0   => "Dishwasher"
+  139 => "Dishwasher"
+  140 => "Dough kneader"
+  279 => "Dough kneader"
+  280 => "Apprentice puller"
+  419 => "Apprentice puller"
+  420 => "Noodle chef"
+  559 => "Noodle chef"
+  560 => "Master of the dragon's beard"
+  700 => "Master of the dragon's beard"
+}
 
 fn bill_figures(bowls: [Bowl]) -> List<Text> {
   ranked(bowls).map(move => how_far_off(trouble(bowls, move)))
