@@ -159,3 +159,20 @@ test "the notes of tabs that have gone don't pile up, and nothing else is droppe
   expect notes.size == 20 and notes.has("note/111") and not notes.has("note/110")
   expect offers(tab, 1) and tab.stored(:local, "best-score") == "211"
 }
+
+// A tab can outlive the version of the page that it began with.
+test "the game, the tab's name and its note are stored under the keys that older pages used" {
+  tab = start_game()
+  game = tab.stored(:session, "game") else panic("nothing was kept")
+  expect tab.stored_keys(:session) == ["game", "note", "showing", "tab"]
+  expect tab.stored(:session, "note") == " ".repeat(64) and tab.stored_keys(:local) == []
+
+  tab.reload()
+  key = tab.stored(:session, "note") else panic("the note has no key")
+  time = tab.stored(:session, "note-time") else panic("the note has no time")
+  expect key.starts_with("note/") and tab.stored(:local, key) == "{time} {game}"
+  expect tab.stored(:session, "showing") == "1"
+
+  tab.click("Back to bowl 1")
+  expect tab.stored(:session, "note-time") is none and tab.stored_keys(:local) == []
+}

@@ -5,8 +5,8 @@ import ./art/ink { dough, faint, gold, teal }
 import ./audience { Audience }
 import ./pixels { color_at, graph_point, is_bright, is_gold, is_teal }
 import ./player {
-  Seen, at_question, guess, guess_and_skip, hundred, play_bowl, sign_of, start_game, thousand, watch,
-  watch_closely,
+  Seen, at_question, guess, guess_and_skip, hundred, play_bowl, sign_of, start_game, thousand,
+  watch, watch_closely,
 }
 import ./rules/samples { taught, with_cuts, with_thirds }
 import ./spectator { Memory, Spectator, words, words_in, words_near }
