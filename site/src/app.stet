@@ -1,5 +1,6 @@
 import widgets/toasts
 import ./audience { Audience, NoAudience }
+import ./keeping
 import ./panels/bill { Bill }
 import ./panels/counting { Counting }
 import ./panels/guessing { Guessing }
@@ -22,7 +23,7 @@ view Page() {
     </header>
     <main>
       <Stage/>
-      <section class="dock" class.warned={session.is_unsaved} tabindex="-1">
+      <section class="dock" class.warned={keeping.is_unsaved} tabindex="-1">
         if session.has_begun { <Panel/> } else { <Welcome/> }
       </section>
     </main>

@@ -1,18 +1,11 @@
-// The game that's being played, and the clock that moves it on.
-import browser
+// The game that's being played, the clock that moves it on, and the best score.
 import storage
 import ./demo
-import ./handover
-import ./history
-import ./rules/game { Game, read_kept }
+import ./rules/game { Game }
 import ./rules/routine { Strands }
-
-// The game that this tab was playing before it was reloaded. It waits here, where no clock runs.
-pub var kept: Game? = load_game()
 
 pub var current = Game(0)
 pub var has_begun = false
-pub var is_unsaved = false
 var demo_time = 0
 
 pub live demo_cue = demo.cue(@demo_time)
@@ -26,27 +19,18 @@ pub live last_answer = @current.answers.last()?.guess
 pub live counted = @current.counted()
 pub live score = @current.score()
 live score_to_keep = @current.score_to_keep()
-live game_to_keep = @current.to_keep()
 
 live saved_best = storage.slot("best-score", 0)
 pub live best_score = @saved_best.value
 
 pub fn begin(as_lesson: Bool = false) {
   if @has_begun and not @current.has_settled() { return }
-  @current = Game(Random.below(1 << 48), is_lesson: as_lesson)
-  @kept = none
-  @has_begun = true
+  take_up(Game(Random.below(1 << 48), is_lesson: as_lesson))
 }
 
-fn load_game() -> Game? {
-  handover.arrive()
-  read_kept(try handover.kept_game())
-}
+pub fn take_up(take game: Game) { (@current, @has_begun) = (game, true) }
 
-pub fn go_back() {
-  @current = @kept.take() else return
-  @has_begun = true
-}
+pub fn abandon() { @has_begun = false }
 
 pub fn answer(strands: Strands) { @current.answer(strands) }
 
@@ -62,24 +46,6 @@ task keep_best_score {
 
   final_score = @score_to_keep else return
   @saved_best.change(best => best = max(best, final_score))
-}
-
-// A phone may drop the page with no warning, so the game is kept at each move and each phase.
-task keep_game {
-  run while @has_begun
-  restart on @game_to_keep
-
-  handover.keep_game(@game_to_keep?.written())
-  @is_unsaved = @game_to_keep is not none and handover.kept_game() is none
-  history.discard_other_pages()
-}
-
-// Not every browser discards an outdated page. It has nothing to play while its reload is on the
-// way.
-task reload_if_outdated {
-  await history.wait_until_outdated()
-  (@has_begun, @kept) = (false, none)
-  window.location.reload()
 }
 
 // A hidden tab gets no frames, so the cook waits for a player who looks away.

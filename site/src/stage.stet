@@ -1,6 +1,7 @@
 // The canvas, and which picture it shows in each phase of the game.
 import browser
 import ./demo
+import ./keeping
 import ./session
 import ./art/close_up
 import ./art/game_graph
@@ -21,16 +22,9 @@ live description = match session.phase {
 // In a short window, reaching the slider or a button scrolls the picture out of sight.
 task show_each_picture {
   run while session.has_begun and session.phase is not :stopped | :guessing
-  restart on session.phase, session.is_unsaved
+  restart on session.phase, keeping.is_unsaved
 
   Window.scroll_into_view("stage")
-}
-
-// After a reload, the browser would scroll to where the game was, and away from "Back to bowl 4".
-task forget_scrolling {
-  run while session.has_begun
-
-  window.history.scroll_restoration = :manual
 }
 
 pub view Stage() {
@@ -45,7 +39,7 @@ pub view Stage() {
     </div>
     // This is part of the stage, so that it's in sight along with the picture or with the panel.
     <div role="status">
-      if session.is_unsaved { <p>"This game isn't saved. A reload would lose it."</p> }
+      if keeping.is_unsaved { <p>"This game isn't saved. A reload would lose it."</p> }
     </div>
   </div>
 }

@@ -1,4 +1,5 @@
 import ../demo
+import ../keeping
 import ../session
 import ../sound
 
@@ -10,9 +11,9 @@ pub view Welcome() {
     session.begin(as_lesson: as_lesson)
   }
 
-  fn go_back() {
+  fn resume() {
     sound.unlock()
-    session.go_back()
+    keeping.resume()
   }
 
   <div class="panel">
@@ -22,8 +23,8 @@ pub view Welcome() {
         <p class="muted">"Five moves, too fast for arithmetic. Watch, then guess the strands."</p>
       </div>
       <div class="buttons">
-        if session.kept is some(game) {
-          <button class="primary" autofocus on.click={go_back()}>
+        if keeping.kept is some(game) {
+          <button class="primary" autofocus on.click={resume()}>
             "Back to bowl {game.round + 1}"
           </button>
           <button on.click={start(false)}>"Start cooking"</button>
