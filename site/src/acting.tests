@@ -1,8 +1,8 @@
 // What the cook does in a real game, read from the canvas's pixels.
 import test_tabs { BoundingBox, BrowserTab, TestColor, css }
 import ./art/geometry { at }
-import ./pixels { color_at, is_dough }
-import ./player { guess_and_skip, start_game, thousand, watch_closely }
+import ./helpers/pixels { color_at, is_dough }
+import ./helpers/player { guess_and_skip, start_game, thousand, watch_closely }
 
 with test_tabs
 

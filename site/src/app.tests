@@ -1,9 +1,7 @@
 import test_tabs { becomes_true, css, open_tab, wait }
-import ./pixels { graph_color, is_gold, is_teal }
-import ./player {
-  Seen, expected_points, expected_trouble, guess, hundred, play_bowl, start_game, ten, thousand,
-  watch,
-}
+import ./helpers/expected { expected_points, expected_trouble }
+import ./helpers/pixels { graph_color, is_gold, is_teal }
+import ./helpers/player { Seen, guess, hundred, play_bowl, start_game, ten, thousand, watch }
 
 with test_tabs
 

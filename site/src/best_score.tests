@@ -1,5 +1,5 @@
 import test_tabs { BrowserTab, css, wait }
-import ./player { guess, guess_and_skip, play_bowl, start_game, ten, thousand }
+import ./helpers/player { guess, guess_and_skip, play_bowl, start_game, ten, thousand }
 
 with test_tabs
 

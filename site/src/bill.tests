@@ -1,6 +1,7 @@
 // The bill: its total, its list of moves, its graph and "Copy result".
 import test_tabs { BrowserTab, css }
-import ./player { guess_and_skip, position_of, resume }
+import ./helpers/player { guess_and_skip, position_of }
+import ./helpers/reloading { resume }
 import ./rules/game { kept_at_question }
 import ./rules/routine { Strands }
 import ./rules/samples { with_a_toss }

@@ -2,11 +2,13 @@
 import test_tabs { BrowserTab, becomes_true, css, wait }
 import ./art/ink { dough }
 import ./audience { Audience }
-import ./player { at_question, guess, hundred, screens }
+import ./helpers/measuring { screens }
+import ./helpers/player { guess, hundred }
+import ./helpers/reloading { at_question }
+import ./helpers/spectator { Memory, Spectator, words_in }
 import ./rules/bowl { Bowl }
 import ./rules/routine { Move, scripted }
 import ./rules/samples { with_nine_millions }
-import ./spectator { Memory, Spectator, words_in }
 
 with test_tabs
 with Audience, Memory = Spectator()

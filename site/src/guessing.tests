@@ -1,6 +1,6 @@
 // The slider, and the guesses that it gives.
 import test_tabs { css, wait }
-import ./player { at_question }
+import ./helpers/reloading { at_question }
 import ./rules/samples { with_cuts }
 
 with test_tabs

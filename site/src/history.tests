@@ -1,8 +1,11 @@
 // The browser's Back and Forward buttons.
 import test_tabs { BrowserTab, becomes_true, css, open_blank_tab, open_tab, wait }
-import ./player {
-  guess_and_skip, has_plain_welcome, hundred, is_a_lessons_review, offers, play_bowl,
-  play_to_review, position_of, reload_and_go_back, resume, start_game, thousand, watch_lesson,
+import ./helpers/player {
+  guess_and_skip, hundred, play_bowl, play_to_review, position_of, start_game, thousand,
+  watch_lesson,
+}
+import ./helpers/reloading {
+  has_plain_welcome, is_a_lessons_review, offers, reload_and_go_back, resume,
 }
 import ./rules/game { kept_at_question }
 import ./rules/samples { with_a_slow_start, with_cuts }

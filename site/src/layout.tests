@@ -3,13 +3,15 @@ import test_tabs { BoundingBox, BrowserTab, becomes_true, css, open_tab, wait }
 import ./art/geometry { Area, at }
 import ./art/ink { gold, teal }
 import ./audience { Audience, Stroke }
-import ./pixels { graph_point }
-import ./player {
-  guess, guess_and_skip, is_in_sight, play_bowl, position_of, screens, sign_of, start_game,
-  start_lesson, thousand, watch, watch_lesson,
+import ./helpers/expected { sign_of }
+import ./helpers/measuring { is_in_sight, screens }
+import ./helpers/pixels { graph_point }
+import ./helpers/player {
+  guess, guess_and_skip, play_bowl, position_of, start_game, start_lesson, thousand, watch,
+  watch_lesson,
 }
+import ./helpers/spectator { Memory, Spectator, touches, words_in, words_under }
 import ./rules/scale { stops }
-import ./spectator { Memory, Spectator, touches, words_in, words_under }
 
 with test_tabs
 

@@ -2,11 +2,11 @@
 import test_tabs { BrowserTab, css, open_tab, wait }
 import ./art/geometry { at }
 import ./audience { Audience }
-import ./pixels { color_at, graph_point, is_gold, is_teal }
-import ./player {
+import ./helpers/pixels { color_at, graph_point, is_gold, is_teal }
+import ./helpers/player {
   Seen, guess_and_skip, play_lesson_bowl, position_of, start_lesson, ten, watch, watch_lesson,
 }
-import ./spectator { Memory, Spectator, words }
+import ./helpers/spectator { Memory, Spectator, words }
 
 with test_tabs
 

@@ -3,13 +3,14 @@ import test_tabs { BrowserTab, becomes_true, css, wait }
 import ./art/geometry { at }
 import ./art/ink { dough, faint, gold, teal }
 import ./audience { Audience }
-import ./pixels { color_at, graph_point, is_bright, is_gold, is_teal }
-import ./player {
-  Seen, at_question, guess, guess_and_skip, hundred, play_bowl, sign_of, start_game, thousand,
-  watch, watch_closely,
+import ./helpers/expected { sign_of }
+import ./helpers/pixels { color_at, graph_point, is_bright, is_gold, is_teal }
+import ./helpers/player {
+  Seen, guess, guess_and_skip, hundred, play_bowl, start_game, thousand, watch, watch_closely,
 }
+import ./helpers/reloading { at_question }
+import ./helpers/spectator { Memory, Spectator, words, words_in, words_near }
 import ./rules/samples { taught, with_cuts, with_thirds }
-import ./spectator { Memory, Spectator, words, words_in, words_near }
 
 with test_tabs
 with Audience, Memory = Spectator()

@@ -1,15 +1,17 @@
 // Going back to a game after the page is reloaded.
 import test_tabs { BrowserTab, becomes_true, css, open_tab, wait }
 import ./audience { Audience }
-import ./player {
-  guess, guess_and_skip, has_plain_welcome, hundred, is_a_lessons_review, offers, play_bowl,
-  play_lesson_bowl, play_to_review, position_of, reload_and_go_back, resume, start_game,
-  start_lesson, thousand, watch, watch_lesson,
+import ./helpers/player {
+  guess, guess_and_skip, hundred, play_bowl, play_lesson_bowl, play_to_review, position_of,
+  start_game, start_lesson, thousand, watch, watch_lesson,
 }
+import ./helpers/reloading {
+  has_plain_welcome, is_a_lessons_review, offers, reload_and_go_back, resume,
+}
+import ./helpers/spectator { Memory, Spectator }
 import ./rules/bowl { Bowl }
 import ./rules/game { kept_at_third_bowl }
 import ./rules/samples { taught, with_a_toss, with_cuts, with_thirds }
-import ./spectator { Memory, Spectator }
 
 with test_tabs
 

@@ -1,7 +1,9 @@
 import test_tabs { css }
-import ./player { at_question, guess_and_skip, play_bowl, position_of, start_game, watch_closely }
+import ./audience { Audience }
+import ./helpers/player { guess_and_skip, play_bowl, position_of, start_game, watch_closely }
+import ./helpers/reloading { at_question }
+import ./helpers/spectator { Memory, Spectator }
 import ./rules/samples { with_cuts }
-import ./spectator { Memory, Spectator }
 
 with test_tabs
 with Audience, Memory = Spectator()

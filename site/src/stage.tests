@@ -1,8 +1,8 @@
 import test_tabs { BrowserTab, TestColor, becomes_true, css, open_tab, wait }
 import ./art/geometry { at }
 import ./art/sheaves
-import ./pixels { color_at, graph_color, is_dough, is_gold, is_teal }
-import ./player { guess, hundred, play_bowl, start_game, ten, watch }
+import ./helpers/pixels { color_at, graph_color, is_dough, is_gold, is_teal }
+import ./helpers/player { guess, hundred, play_bowl, start_game, ten, watch }
 
 with test_tabs
 

@@ -1,10 +1,11 @@
 // The warning that a game isn't being kept.
 import random
 import test_tabs { BrowserTab, css, wait }
-import ./player {
-  guess, guess_and_skip, has_plain_welcome, is_in_sight, offers, position_of, resume, screens,
-  start_game, thousand, watch, watch_closely,
+import ./helpers/measuring { is_in_sight, screens }
+import ./helpers/player {
+  guess, guess_and_skip, position_of, start_game, thousand, watch, watch_closely,
 }
+import ./helpers/reloading { has_plain_welcome, offers, resume }
 import ./rules/game { kept_at_question }
 import ./rules/samples { with_cuts, with_thirds }
 

@@ -1,8 +1,10 @@
 // What the reviews and the bill tell a player about how they played.
 import test_tabs { BrowserTab, css }
-import ./player {
-  Seen, expected_points, expected_trouble, guess_and_skip, play_bowl, play_lesson_bowl, position_of,
-  screens, start_game, start_lesson, watch, watch_lesson,
+import ./helpers/expected { expected_trouble, lesson_trouble }
+import ./helpers/measuring { screens }
+import ./helpers/player {
+  Seen, guess_and_skip, play_bowl, play_lesson_bowl, position_of, start_game, start_lesson, watch,
+  watch_lesson,
 }
 import ./rules/scale { stops }
 
@@ -117,23 +119,6 @@ test "a lesson's reviews name the worst stretch, and its special comes from the 
   expect tab.has_text(css(".coming"), "you've slipped on joins.")
   tab.click("Next bowl")
   expect tab.is_visible("Bowl 4 of 7, with extra joins")
-}
-
-// The geometric mean of the stretches' misses, from what was seen of a lesson's bowls.
-fn lesson_trouble(bowls: [(Seen, Int)], move: Str) -> F64 {
-  var doublings = List<F64>()
-  for (seen, last_guess) in bowls {
-    guesses = [(0, seen.counts[0])] + seen.answers + [(seen.moves.size, last_guess)]
-    for i in 1..guesses.size {
-      ((from, before), (to, after)) = (guesses[i - 1], guesses[i])
-      (felt, real) = (after * seen.counts[from], seen.counts[to] * before)
-      is_fine = expected_points(felt, real) == 100 or expected_points(after, seen.counts[to]) == 100
-      miss = if is_fine { 0.0 } else { (F64(felt) / F64(real)).log2().abs() }
-      doublings.grow_by(seen.moves[from..to].count(made => made == move), miss)
-    }
-  }
-
-  (doublings.sum() / F64(max(doublings.size, 1))).exp2()
 }
 
 test "a lesson's bill lists the moves by the misses on their stretches" {

@@ -1,6 +1,8 @@
 // What can be seen of "Move by move".
 import test_tabs { BoundingBox, BrowserTab, css }
-import ./player { at_question, guess_and_skip, hundred, screens }
+import ./helpers/measuring { screens }
+import ./helpers/player { guess_and_skip, hundred }
+import ./helpers/reloading { at_question }
 import ./rules/bowl { Answer, Bowl }
 import ./rules/samples { taught, with_a_slow_start, with_cuts, with_nine_millions }
 

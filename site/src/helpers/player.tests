@@ -1,8 +1,6 @@
 // Helpers that play the page as a person would, knowing only what it shows.
 import test_tabs { BrowserTab, css, open_tab, wait }
-import ./rules/bowl { Bowl }
-import ./rules/game { kept_at_question }
-import ./rules/scale { stops }
+import ../rules/scale { stops }
 
 // The moves that were called out, and the strands in hand and on the tray before the first and
 // after each. `move_time` is the milliseconds that all the moves took, to within a frame. In a
@@ -16,9 +14,6 @@ pub data Seen {
 }
 
 pub fn Seen.count(self) -> Int { @counts[@counts.size - 1] }
-
-// Phones, upright and sideways, a tablet and a desktop.
-pub const screens = [(320, 568), (375, 667), (667, 331), (844, 340), (730, 900), (1280, 800)]
 
 // A small window and a low frame rate keep a whole game quick to draw.
 pub fn start_game(button: Str = "Start cooking") -> BrowserTab {
@@ -91,13 +86,6 @@ fn Seen.follow(edit self, call: Str) {
   @trays.push(new_tray)
 }
 
-pub table sign_of(move: Str) -> Str {
-  "Fold" or "Cut" => "×2"
-  "Thirds"        => "×3"
-  "Toss"          => "÷2"
-  else            => "+"
-}
-
 // Slider positions for round guesses. There are 30 to each power of ten.
 pub const ten = 5
 pub const hundred = 35
@@ -133,67 +121,9 @@ pub fn guess_and_skip(tab: BrowserTab, position: Int) {
   wait(750ms)
 }
 
-pub fn offers(tab: BrowserTab, bowl: Int) -> Bool {
-  back = "Back to bowl {bowl}"
-  tab.texts(css(".dock button")) == [back, "Start cooking", "Take a lesson"]
-    and tab.texts(css(".primary")) == [back]
-    and tab.is_focused(back)
-}
-
-pub fn has_plain_welcome(tab: BrowserTab) -> Bool {
-  tab.texts(css(".dock button")) == ["Start cooking", "Take a lesson"]
-    and tab.texts(css(".primary")) == ["Start cooking"]
-    and tab.is_focused("Start cooking")
-}
-
-pub fn reload_and_go_back(tab: BrowserTab, bowl: Int) {
-  tab.reload()
-  expect offers(tab, bowl)
-  tab.click("Back to bowl {bowl}")
-}
-
-pub fn is_a_lessons_review(tab: BrowserTab) -> Bool {
-  tab.has_text(css(".miss"), "You slipped most")
-}
-
 pub fn play_to_review(tab: BrowserTab, bowl: Int) {
   for round in 1..=bowl {
     if round > 1 { tab.click("Next bowl") }
     _ = play_bowl(tab, thousand)
   }
-}
-
-// Opens a tab, and goes back to a game that it has kept.
-pub fn resume(kept: Str, bowl: Int) -> BrowserTab {
-  tab = open_tab("/")
-  tab.resize(390, 700)
-  tab.set_frame_rate(4)
-  tab.store(:session, "game", kept)
-  reload_and_go_back(tab, bowl)
-  tab
-}
-
-// Opens a tab at the final question of a game whose first bowl is this one.
-pub fn at_question(bowl: Bowl) -> BrowserTab { resume(kept_at_question([], bowl), 1) }
-
-pub fn is_in_sight(tab: BrowserTab, target: Str, window_height: Int) -> Bool {
-  box = tab.bounding_box(target)
-  box.y.round() >= 0.0 and (box.y + box.height).round() <= F64(window_height)
-}
-
-pub fn expected_points(guessed: Int, truth: Int) -> Int {
-  percent = if guessed < truth { guessed * 100 / truth } else { truth * 100 / guessed }
-  if percent < 90 { percent } else { 100 }
-}
-
-// The geometric mean of the misses, from what was seen of each bowl and the guess at it.
-pub fn expected_trouble(bowls: [(Seen, Int)], move: Str) -> F64 {
-  var doublings = List<F64>()
-  for (seen, guessed) in bowls {
-    is_spot_on = expected_points(guessed, seen.count()) == 100
-    miss = if is_spot_on { 0.0 } else { (F64(guessed) / F64(seen.count())).log2().abs() }
-    doublings.grow_by(seen.moves.count(made => made == move), miss)
-  }
-
-  (doublings.sum() / F64(max(doublings.size, 1))).exp2()
 }

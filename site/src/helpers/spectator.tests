@@ -1,6 +1,6 @@
 // An audience that remembers the latest picture, and the notes that it has heard.
-import ./art/geometry { Area, Point, at }
-import ./audience { Audience, Label, Mark, Stroke }
+import ../art/geometry { Area, Point, at }
+import ../audience { Audience, Label, Mark, Stroke }
 
 pub port Memory {
   labels() -> List<Label>

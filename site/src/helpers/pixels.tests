@@ -1,6 +1,6 @@
 // Helpers that read the canvas.
 import test_tabs { BrowserTab, TestColor, css }
-import ./art/geometry { Point, at }
+import ../art/geometry { Point, at }
 
 pub fn is_dough(color: TestColor) -> Bool { color.r > 200 and color.g > 190 }
 

@@ -1,0 +1,40 @@
+// Helpers that reload the page, or open it at a kept game.
+import test_tabs { BrowserTab, css, open_tab }
+import ../rules/bowl { Bowl }
+import ../rules/game { kept_at_question }
+
+pub fn offers(tab: BrowserTab, bowl: Int) -> Bool {
+  back = "Back to bowl {bowl}"
+  tab.texts(css(".dock button")) == [back, "Start cooking", "Take a lesson"]
+    and tab.texts(css(".primary")) == [back]
+    and tab.is_focused(back)
+}
+
+pub fn has_plain_welcome(tab: BrowserTab) -> Bool {
+  tab.texts(css(".dock button")) == ["Start cooking", "Take a lesson"]
+    and tab.texts(css(".primary")) == ["Start cooking"]
+    and tab.is_focused("Start cooking")
+}
+
+pub fn reload_and_go_back(tab: BrowserTab, bowl: Int) {
+  tab.reload()
+  expect offers(tab, bowl)
+  tab.click("Back to bowl {bowl}")
+}
+
+// Opens a tab, and goes back to a game that it has kept.
+pub fn resume(kept: Str, bowl: Int) -> BrowserTab {
+  tab = open_tab("/")
+  tab.resize(390, 700)
+  tab.set_frame_rate(4)
+  tab.store(:session, "game", kept)
+  reload_and_go_back(tab, bowl)
+  tab
+}
+
+// Opens a tab at the final question of a game whose first bowl is this one.
+pub fn at_question(bowl: Bowl) -> BrowserTab { resume(kept_at_question([], bowl), 1) }
+
+pub fn is_a_lessons_review(tab: BrowserTab) -> Bool {
+  tab.has_text(css(".miss"), "You slipped most")
+}
