@@ -1,7 +1,7 @@
 import test_tabs { becomes_true, css, open_tab, wait }
 import ./helpers/expected { expected_points, expected_trouble }
 import ./helpers/pixels { graph_color, is_gold, is_teal }
-import ./helpers/player { Seen, guess, hundred, play_bowl, start_game, ten, thousand, watch }
+import ./helpers/player { Seen, go_on, guess, hundred, play_bowl, start_game, ten, thousand, watch }
 
 with test_tabs
 
@@ -22,7 +22,7 @@ test "each bowl runs at its own pace, and is scored against what the called move
     expect tab.texts(css(".bowls .served")).last() == "{points}"
     expect tab.texts(css(".score")) == ["{score} points"]
     expect tab.is_visible(css(".coming")) == (3 <= round < 7)
-    tab.click(if round < 7 { "Next bowl" } else { "See the bill" })
+    go_on(tab, round)
   }
 
   // The second click of a double click doesn't throw the bill away.
@@ -167,7 +167,7 @@ test "the bill adds up the game, graphs it, and keeps the best score" {
   var bowls = List<Seen>()
   for round in 1..=7 {
     bowls.push(play_bowl(tab, ten))
-    tab.click(if round < 7 { "Next bowl" } else { "See the bill" })
+    go_on(tab, round)
   }
 
   points = bowls.map(seen => expected_points(10, seen.count()))

@@ -1,16 +1,12 @@
 import test_tabs { BrowserTab, css, wait }
-import ./helpers/player { guess, guess_and_skip, play_bowl, start_game, ten, thousand }
+import ./helpers/player { go_on, guess, guess_and_skip, play_to_review, start_game, ten, thousand }
 
 with test_tabs
 
 test "a final score is kept even if the player leaves without seeing the bill" {
   set_time_limit(5m)
   tab = start_game()
-  for round in 1..=7 {
-    _ = play_bowl(tab, thousand)
-    if round < 7 { tab.click("Next bowl") }
-  }
-
+  play_to_review(tab, 7)
   expect tab.texts(css(".score")) == ["248 points"]
   tab.reload()
   expect tab.stored(:local, "best-score") == "248"
@@ -32,9 +28,7 @@ test "with two games going at once, what's kept is always the best that has been
         0 => guess_and_skip(hasty, ten)
         1 => guess(patient, thousand)
         2 => wait(12s)
-        else => for tab in [hasty, patient] {
-          tab.click(if round < 7 { "Next bowl" } else { "See the bill" })
-        }
+        else => for tab in [hasty, patient] { go_on(tab, round) }
       }
 
       best = max(final_score(hasty), final_score(patient))

@@ -2,7 +2,7 @@
 import test_tabs { BrowserTab, css }
 import ./helpers/player { guess_and_skip, position_of }
 import ./helpers/reloading { resume }
-import ./rules/game { kept_at_question }
+import ./rules/game { kept_at }
 import ./rules/routine { Strands }
 import ./rules/samples { with_a_toss }
 
@@ -11,7 +11,7 @@ with test_tabs
 // Opens a tab at the bill for seven bowls of 200, which have folds, a toss and a join.
 fn bill_for(first_guess: Strands, later_guess: Strands) -> BrowserTab {
   earlier = [with_a_toss(first_guess)] + List.filled(5, with_a_toss(later_guess))
-  tab = resume(kept_at_question(earlier, with_a_toss(later_guess)), 7)
+  tab = resume(kept_at(:guessing, earlier, with_a_toss(later_guess)), 7)
   guess_and_skip(tab, position_of(later_guess))
   tab.click("See the bill")
   tab

@@ -1,5 +1,7 @@
 // The labels on a finished close-up.
 import test_tabs { BrowserTab, becomes_true, css, wait }
+import ./art/axis { read_label }
+import ./art/geometry { is_on_canvas }
 import ./art/ink { dough }
 import ./audience { Audience }
 import ./helpers/measuring { screens }
@@ -43,16 +45,9 @@ fn read_labels(tab: BrowserTab, width: Int, height: Int) -> List<Int> {
   tab.resize(width, height)
   wait(100ms)
   canvas = tab.bounding_box(css("canvas"))
-  for label in Memory.labels() {
-    expect 0.0 <= label.area.corner.x <= canvas.width - label.area.width
-    expect 0.0 <= label.area.corner.y <= canvas.height - label.area.height
-  }
-
+  expect Memory.labels().all(label => is_on_canvas(label.area, canvas.width, canvas.height))
   expect Memory.covered_words().map(words => "{words} at {width}×{height}") == []
-  words_in(dough).map(label => {
-    digits = label.replace(",", "").replace("k", "000").replace("M", "000000")
-    digits.to_int() else panic("a label reads {label}")
-  })
+  words_in(dough).map(label => read_label(label))
 }
 
 test "on a phone, each of ten sheaves has a whole label" {

@@ -1,13 +1,13 @@
 // The browser's Back and Forward buttons.
-import test_tabs { BrowserTab, becomes_true, css, open_blank_tab, open_tab, wait }
+import test_tabs { BrowserTab, becomes_true, css, open_blank_tab, wait }
 import ./helpers/player {
-  guess_and_skip, hundred, play_bowl, play_to_review, position_of, start_game, thousand,
-  watch_lesson,
+  guess_and_skip, hundred, make_small, open_small_tab, play_bowl, play_to_review, position_of,
+  start_game, thousand, watch_lesson,
 }
 import ./helpers/reloading {
   has_plain_welcome, is_a_lessons_review, offers, reload_and_go_back, resume,
 }
-import ./rules/game { kept_at_question }
+import ./rules/game { kept_at }
 import ./rules/samples { with_a_slow_start, with_cuts }
 
 with test_tabs
@@ -18,15 +18,13 @@ fn open_again(tab: BrowserTab) { tab.visit("/?again") }
 // Six bowls have earned 210 points, and the seventh makes 1,152.
 fn at_last_question() -> BrowserTab {
   earlier = [192, 192, 20, 100_000, 100_000, 100_000].map(guess => with_cuts(guess))
-  resume(kept_at_question(earlier, with_a_slow_start(5)), 7)
+  resume(kept_at(:guessing, earlier, with_a_slow_start(5)), 7)
 }
 
 test "Back offers the tab's latest game, whatever the page showed when it was left" {
   set_time_limit(3m)
   left_at = each("a review", "a plain welcome", "a welcome with a game")
-  tab = open_tab("/")
-  tab.resize(390, 700)
-  tab.set_frame_rate(4)
+  tab = open_small_tab()
   if left_at == "a plain welcome" { open_again(tab) }
   tab.click("Start cooking")
   _ = play_bowl(tab, hundred)
@@ -122,10 +120,9 @@ test "with the storage full from the start, only a later game puts an end to the
   set_time_limit(3m)
   stays_full = each(true, false)
   tab = open_blank_tab()
-  tab.resize(390, 700)
   tab.set_storage_full(true)
   tab.visit("/")
-  tab.set_frame_rate(4)
+  make_small(tab)
   tab.click("Start cooking")
   play_to_review(tab, 1)
   review = tab.screen()
@@ -148,7 +145,7 @@ test "a page that's woken to find a different game kept is as if it had been rel
   open_again(tab)
 
   // No page has played this, so none has had the frozen one discarded.
-  tab.store(:session, "game", kept_at_question([with_cuts(100)], with_cuts(5)), is_heard: false)
+  tab.store(:session, "game", kept_at(:guessing, [with_cuts(100)], with_cuts(5)), is_heard: false)
   tab.back()
   expect becomes_true(1s, () => offers(tab, 2))
 }

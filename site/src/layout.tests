@@ -1,13 +1,13 @@
 // That what the page shows can be seen, on screens of every size.
 import test_tabs { BoundingBox, BrowserTab, becomes_true, css, open_tab, wait }
-import ./art/geometry { Area, at }
+import ./art/geometry { Area, at, is_on_canvas }
 import ./art/ink { gold, teal }
 import ./audience { Audience, Stroke }
 import ./helpers/expected { sign_of }
 import ./helpers/measuring { is_in_sight, screens }
 import ./helpers/pixels { graph_point }
 import ./helpers/player {
-  guess, guess_and_skip, play_bowl, position_of, start_game, start_lesson, thousand, watch,
+  go_on, guess, guess_and_skip, play_bowl, position_of, start_game, start_lesson, thousand, watch,
   watch_lesson,
 }
 import ./helpers/spectator { Memory, Spectator, touches, words_in, words_under }
@@ -93,7 +93,7 @@ test "the words and buttons fit at every point in a game, even with the longest 
     tab.click("Move by move")
     expect misfits(tab) == []
     tab.click("Close")
-    tab.click(if round < 7 { "Next bowl" } else { "See the bill" })
+    go_on(tab, round)
   }
 
   expect misfits(tab) == []
@@ -157,10 +157,7 @@ fn unreadable_words(tab: BrowserTab) -> List<Text> {
   canvas = tab.bounding_box(css("canvas"))
   var words = Memory.covered_words()
   for label in Memory.labels() {
-    Area { corner, width, height } = label.area
-    is_inside =
-      0.0 <= corner.x <= canvas.width - width and 0.0 <= corner.y <= canvas.height - height
-    if not is_inside { words.push(label.text) }
+    if not is_on_canvas(label.area, canvas.width, canvas.height) { words.push(label.text) }
   }
 
   if switch_area(tab) is some(switch) { words.append(words_under(Memory.labels(), switch)) }
@@ -206,7 +203,7 @@ test "each word on a finished close-up or a graph can be read" with Audience, Me
       tab.click("Log scale")
     }
 
-    tab.click(if round < 7 { "Next bowl" } else { "See the bill" })
+    go_on(tab, round)
   }
 
   expect unreadable + on_each_screen(tab, () => hidden_on_bill(tab)) == []
@@ -302,7 +299,7 @@ test "the words and buttons fit at every point in a lesson, even with the longes
     tab.resize(320, 568)
     expect is_in_sight(tab, "Close", 568) and is_in_sight(tab, css("dialog h2"), 568)
     tab.click("Close")
-    tab.click(if round < 7 { "Next bowl" } else { "See the bill" })
+    go_on(tab, round)
   }
 
   expect misfits(tab) == []
@@ -363,7 +360,7 @@ test "a lesson's graph hides nothing, wherever the guesses are"
       tab.click("Log scale")
     }
 
-    tab.click(if round < 7 { "Next bowl" } else { "See the bill" })
+    go_on(tab, round)
   }
 
   expect hidden == []

@@ -1,10 +1,11 @@
 // A lesson's stops, points, review and bill.
-import test_tabs { BrowserTab, css, open_tab, wait }
+import test_tabs { css, wait }
 import ./art/geometry { at }
 import ./audience { Audience }
 import ./helpers/pixels { color_at, graph_point, is_gold, is_teal }
 import ./helpers/player {
-  Seen, guess_and_skip, play_lesson_bowl, position_of, start_lesson, ten, watch, watch_lesson,
+  Seen, all_or_nothing, go_on, guess_and_skip, open_small_tab, play_lesson_bowl, start_lesson, ten,
+  watch, watch_lesson,
 }
 import ./helpers/spectator { Memory, Spectator, words }
 
@@ -13,9 +14,7 @@ with test_tabs
 test "a stop waits for the slider, takes one guess, and goes on a second later"
     with Audience, Memory = Spectator() {
   set_time_limit(3m)
-  tab = open_tab("/")
-  tab.resize(390, 700)
-  tab.set_frame_rate(4)
+  tab = open_small_tab()
   tab.press("tab")
   tab.press("enter")
   expect watch(tab).counts == [3, 6, 12, 24, 48, 96]
@@ -54,9 +53,7 @@ test "a stop waits for the slider, takes one guess, and goes on a second later"
 test "a lesson can be begun, and a stop answered, by touch or by mouse" {
   set_time_limit(3m)
   is_touched = each(true, false)
-  tab = open_tab("/")
-  tab.resize(390, 700)
-  tab.set_frame_rate(4)
+  tab = open_small_tab()
   if is_touched { tab.tap("Take a lesson") } else { tab.double_click("Take a lesson") }
   var seen = watch(tab)
   (slider, mark) = (tab.bounding_box("Your guess"), tab.bounding_boxes(css(".marks span"))[1])
@@ -90,15 +87,6 @@ fn question(seen: Seen, is_final: Bool) -> List<Text> {
   }
 
   [heading, hint, "?", "slide to guess"]
-}
-
-// A position that scores 100 for this count, or else 0.
-fn all_or_nothing(count: Int, is_right: Bool) -> Int {
-  if is_right { position_of(count) } else if count > 10_000 { 1 } else { 185 }
-}
-
-fn go_on(tab: BrowserTab, round: Int) {
-  tab.click(if round < 7 { "Next bowl" } else { "See the bill" })
 }
 
 test "a lesson stops where it should, gives nothing away, and scores only its final guesses"

@@ -6,7 +6,8 @@ import ./audience { Audience }
 import ./helpers/expected { sign_of }
 import ./helpers/pixels { color_at, graph_point, is_bright, is_gold, is_teal }
 import ./helpers/player {
-  Seen, guess, guess_and_skip, hundred, play_bowl, start_game, thousand, watch, watch_closely,
+  Seen, go_on, guess, guess_and_skip, hundred, play_bowl, start_game, thousand, watch,
+  watch_closely,
 }
 import ./helpers/reloading { at_question }
 import ./helpers/spectator { Memory, Spectator, words, words_in, words_near }
@@ -206,7 +207,7 @@ test "the bill's graph has each bowl's own count and guess" {
   var bowls = List<Seen>()
   for position in [5, 176, 49, 30, 104, 65, 143] {
     bowls.push(play_bowl(tab, position))
-    tab.click(if bowls.size < 7 { "Next bowl" } else { "See the bill" })
+    go_on(tab, bowls.size)
   }
 
   tab.resize(900, 900)

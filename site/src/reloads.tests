@@ -1,23 +1,25 @@
 // Going back to a game after the page is reloaded.
-import test_tabs { BrowserTab, becomes_true, css, open_tab, wait }
+import test_tabs { BrowserTab, becomes_true, css, wait }
 import ./audience { Audience }
 import ./helpers/player {
-  guess, guess_and_skip, hundred, play_bowl, play_lesson_bowl, play_to_review, position_of,
-  start_game, start_lesson, thousand, watch, watch_lesson,
+  all_or_nothing, go_on, guess, guess_and_skip, hundred, open_small_tab, play_bowl,
+  play_lesson_bowl, play_to_review, position_of, start_game, start_lesson, thousand, watch,
+  watch_lesson,
 }
 import ./helpers/reloading {
   has_plain_welcome, is_a_lessons_review, offers, reload_and_go_back, resume,
 }
 import ./helpers/spectator { Memory, Spectator }
 import ./rules/bowl { Bowl }
-import ./rules/game { kept_at_third_bowl }
+import ./rules/game { kept_at }
 import ./rules/samples { taught, with_a_toss, with_cuts, with_thirds }
 
 with test_tabs
 
 // Opens a tab at the start of a third bowl that makes 200, after these two.
 fn after_two_bowls(first: Bowl, second: Bowl) -> BrowserTab {
-  resume(kept_at_third_bowl(first, second, with_a_toss(5).routine), 3)
+  third = Bowl { ..with_a_toss(5), is_lesson: first.is_lesson }
+  resume(kept_at(:watching, [first, second], third), 3)
 }
 
 test "a game comes back at its review, with its points and the special that it has earned" {
@@ -88,13 +90,11 @@ test "Log scale lasts from bowl to bowl, but a reload turns it off and closes th
 fn play_for_400(tab: BrowserTab, is_reloaded: Bool) -> List<Text> {
   var shown = List<Text>()
   for round in 1..=7 {
-    count = watch(tab).count()
-    wild = if count > 10_000 { 1 } else { 185 }
-    guess_and_skip(tab, if round is 2 | 4 | 6 { wild } else { position_of(count) })
+    guess_and_skip(tab, all_or_nothing(watch(tab).count(), round % 2 == 1))
     if is_reloaded { reload_and_go_back(tab, round) }
     wait(750ms)
     shown.push(tab.screen())
-    tab.click(if round < 7 { "Next bowl" } else { "See the bill" })
+    go_on(tab, round)
   }
 
   shown + [tab.screen()]
@@ -149,9 +149,7 @@ test "each tab keeps its own game, and a new one has none" {
   set_time_limit(5m)
   first = start_game()
   play_to_review(first, 2)
-  second = open_tab("/")
-  second.resize(390, 700)
-  second.set_frame_rate(4)
+  second = open_small_tab()
   expect has_plain_welcome(second)
   second.reload()
   expect has_plain_welcome(second)
@@ -183,9 +181,7 @@ test "if what was kept can't be read, the welcome is the plain one" {
 
 test "with the storage full, a game can be played to its bill" {
   set_time_limit(5m)
-  tab = open_tab("/")
-  tab.resize(390, 700)
-  tab.set_frame_rate(4)
+  tab = open_small_tab()
   tab.set_storage_full(true)
   tab.click("Start cooking")
   play_to_review(tab, 7)

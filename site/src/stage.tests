@@ -1,7 +1,7 @@
-import test_tabs { BrowserTab, TestColor, becomes_true, css, open_tab, wait }
+import test_tabs { TestColor, becomes_true, css, open_tab, wait }
 import ./art/geometry { at }
 import ./art/sheaves
-import ./helpers/pixels { color_at, graph_color, is_dough, is_gold, is_teal }
+import ./helpers/pixels { Stall, color_at, graph_color, is_dough, is_gold, is_teal }
 import ./helpers/player { guess, hundred, play_bowl, start_game, ten, watch }
 
 with test_tabs
@@ -79,13 +79,6 @@ test "with reduced motion, the count cuts straight to the first ten strands" {
   expect List.filled_by(30, x => color_at(tab, at(F64(x) * 12.0, 150.0))) == first_look
 }
 
-// Whether any noodles cross an upright line, which is given in the stall's own units.
-fn has_noodles(tab: BrowserTab, x: F64, top: F64, height: Size) -> Bool {
-  box = tab.bounding_box(css("canvas"))
-  start = at(box.width / 2.0, 0.0).plus(at(x, top).times(box.height / 560.0))
-  List.filled_by(height, down => color_at(tab, start.plus(at(0.0, F64(down))))).any(is_dough)
-}
-
 test "the cook acts out the move that's named, and what's tossed waits on the tray" {
   set_time_limit(3m)
   tab = open_tab("/")
@@ -95,8 +88,8 @@ test "the cook acts out the move that's named, and what's tossed waits on the tr
     // Each wait ends just before the middle of a move.
     wait(1700ms)
     var sights = tab.texts(css(".showing b"))
-    if has_noodles(tab, 180.0, 140.0, 50) { sights.push("air") }
-    if has_noodles(tab, 194.0, 480.0, 20) { sights.push("tray") }
+    if Stall(tab).has_noodles(180.0, 140.0, 192.0) { sights.push("air") }
+    if Stall(tab).has_noodles(194.0, 480.0, 500.0) { sights.push("tray") }
     seen.push(sights.join(", "))
   }
 

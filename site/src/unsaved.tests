@@ -6,7 +6,7 @@ import ./helpers/player {
   guess, guess_and_skip, position_of, start_game, thousand, watch, watch_closely,
 }
 import ./helpers/reloading { has_plain_welcome, offers, resume }
-import ./rules/game { kept_at_question }
+import ./rules/game { kept_at }
 import ./rules/samples { with_cuts, with_thirds }
 
 with test_tabs
@@ -17,7 +17,7 @@ fn is_warned(tab: BrowserTab) -> Bool { tab.has_text(css("body"), warning) }
 
 // The storage fills up during the second bowl, which is then played to its review.
 fn unsaved_review() -> BrowserTab {
-  tab = resume(kept_at_question([with_cuts(100)], with_thirds(5)), 2)
+  tab = resume(kept_at(:guessing, [with_cuts(100)], with_thirds(5)), 2)
   expect not is_warned(tab)
   tab.set_storage_full(true)
   guess_and_skip(tab, position_of(300))

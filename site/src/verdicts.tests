@@ -3,8 +3,8 @@ import test_tabs { BrowserTab, css }
 import ./helpers/expected { expected_trouble, lesson_trouble }
 import ./helpers/measuring { screens }
 import ./helpers/player {
-  Seen, guess_and_skip, play_bowl, play_lesson_bowl, position_of, start_game, start_lesson, watch,
-  watch_lesson,
+  Seen, go_on, guess_and_skip, play_bowl, play_lesson_bowl, position_of, start_game, start_lesson,
+  watch, watch_lesson,
 }
 import ./rules/scale { stops }
 
@@ -26,7 +26,7 @@ test "the bill lists the moves by their trouble, and a larger one has a longer b
   var bowls = List<(Seen, Int)>()
   for factor in [50_000.0, 1.0, 0.25, 1.0, 1.0, 1.0, 1.0] {
     bowls.push(aim(tab, factor))
-    tab.click(if bowls.size < 7 { "Next bowl" } else { "See the bill" })
+    go_on(tab, bowls.size)
   }
 
   moves =
@@ -130,7 +130,7 @@ test "a lesson's bill lists the moves by the misses on their stretches" {
     position = position_of(seen.count() / round)
     guess_and_skip(tab, position)
     bowls.push((seen, stops[position]))
-    tab.click(if round < 7 { "Next bowl" } else { "See the bill" })
+    go_on(tab, round)
   }
 
   moves = every_move.sorted_by(move => -lesson_trouble(bowls, move))

@@ -14,3 +14,9 @@ test "an axis reaches its count, with no step to spare" (most: Strands) {
 
   expect plain(most).ticks.size <= 6
 }
+
+// The number that a label gives, such as "139,392" or "1M".
+pub fn read_label(label: Str) -> Int {
+  digits = label.replace(",", "").replace("k", "000").replace("M", "000000")
+  digits.to_int() else panic("a label reads {label}")
+}

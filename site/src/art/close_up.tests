@@ -1,4 +1,5 @@
-import ./geometry { Area }
+import ./axis { read_label }
+import ./geometry { Area, is_on_canvas, overlap }
 
 // The canvas on the smallest phone, with and without a scroll bar, on the next phone, on a sideways
 // one with and without the warning, on a tablet and on a desktop.
@@ -22,11 +23,6 @@ fn around(label: Label, width: F64, height: F64) -> Area {
   Area { corner: label.center.minus(at(width, height).times(0.5)), width, height }
 }
 
-fn are_apart(one: Area, other: Area) -> Bool {
-  offset = other.corner.minus(one.corner)
-  not (-other.width < offset.x < one.width and -other.height < offset.y < one.height)
-}
-
 // The labels of a finished close-up that are off the canvas, or that the key or another's pill
 // reaches.
 fn broken_labels(total: Strands, frame: Frame, digit: F64) -> List<Text> {
@@ -42,10 +38,7 @@ fn broken_labels(total: Strands, frame: Frame, digit: F64) -> List<Text> {
   }
 
   labels = shot.labels(bundle.parts(), (text, size) => pill_width(text, size, digit))
-  expect labels.sum(label => {
-    digits = label.text.replace(",", "").replace("k", "000").replace("M", "000000")
-    digits.to_int() else panic("a label reads {label.text}")
-  }) == total
+  expect labels.sum(label => read_label(label.text)) == total
 
   key = [(0, 170.0), (1, 115.0)].map(((row, width)) => Area {
     corner: key_corners[row],
@@ -58,9 +51,8 @@ fn broken_labels(total: Strands, frame: Frame, digit: F64) -> List<Text> {
   var broken = List<Text>()
   for index, label in labels {
     letters = around(label, pills[index].width - label.size, label.size)
-    is_inside = 0.0 <= letters.corner.x <= frame.width - letters.width
-      and 0.0 <= letters.corner.y <= frame.height - letters.height
-    is_clear = (key + pills[..index] + pills[index + 1..]).all(other => are_apart(letters, other))
+    is_inside = is_on_canvas(letters, frame.width, frame.height)
+    is_clear = (key + pills[..index] + pills[index + 1..]).all(other => not overlap(letters, other))
     if not is_inside or not is_clear { broken.push("{label.text} of {total} at {frame.width}") }
   }
 

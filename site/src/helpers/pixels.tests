@@ -1,5 +1,5 @@
 // Helpers that read the canvas.
-import test_tabs { BrowserTab, TestColor, css }
+import test_tabs { BoundingBox, BrowserTab, TestColor, css }
 import ../art/geometry { Point, at }
 
 pub fn is_dough(color: TestColor) -> Bool { color.r > 200 and color.g > 190 }
@@ -24,4 +24,22 @@ pub fn graph_point(tab: BrowserTab, column: Int, columns: Int, height: F64) -> P
 
 pub fn graph_color(tab: BrowserTab, column: Int, columns: Int, height: F64) -> TestColor {
   color_at(tab, graph_point(tab, column, columns, height))
+}
+
+// The canvas, measured in the stall's own units.
+pub data Stall { tab: BrowserTab, box: BoundingBox }
+
+pub fn Stall.new(tab: BrowserTab) -> Stall { Stall { tab, box: tab.bounding_box(css("canvas")) } }
+
+fn Stall.point(self, x: F64, y: F64) -> Point {
+  at(@box.width / 2.0, 0.0).plus(at(x, y).times(@box.height / 560.0))
+}
+
+pub fn Stall.color(self, x: F64, y: F64) -> TestColor { color_at(@tab, @point(x, y)) }
+
+// Whether any noodles cross an upright line, which is looked at in every pixel.
+pub fn Stall.has_noodles(self, x: F64, top: F64, bottom: F64) -> Bool {
+  start = @point(x, top)
+  pixels = 1 + (@point(x, bottom).y - start.y).to_int_clamped()
+  List.filled_by(pixels, down => color_at(@tab, start.plus(at(0.0, F64(down))))).any(is_dough)
 }

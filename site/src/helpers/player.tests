@@ -16,10 +16,19 @@ pub data Seen {
 pub fn Seen.count(self) -> Int { @counts[@counts.size - 1] }
 
 // A small window and a low frame rate keep a whole game quick to draw.
-pub fn start_game(button: Str = "Start cooking") -> BrowserTab {
-  tab = open_tab("/")
+pub fn make_small(tab: BrowserTab) {
   tab.resize(390, 700)
   tab.set_frame_rate(4)
+}
+
+pub fn open_small_tab() -> BrowserTab {
+  tab = open_tab("/")
+  make_small(tab)
+  tab
+}
+
+pub fn start_game(button: Str = "Start cooking") -> BrowserTab {
+  tab = open_small_tab()
   tab.click(button)
   tab
 }
@@ -94,6 +103,11 @@ pub const thousand = 65
 // The position of the lowest guess that reaches `strands`.
 pub fn position_of(strands: Int) -> Int { stops.partition_point(stop => stop < strands) }
 
+// A position that scores 100 for this count, or else 0.
+pub fn all_or_nothing(count: Int, is_right: Bool) -> Int {
+  if is_right { position_of(count) } else if count > 10_000 { 1 } else { 185 }
+}
+
 pub fn guess(tab: BrowserTab, position: Int) {
   tab.type("Your guess", "{position}")
   tab.click("Count them")
@@ -119,6 +133,11 @@ pub fn guess_and_skip(tab: BrowserTab, position: Int) {
   wait(750ms)
   tab.click("Skip")
   wait(750ms)
+}
+
+// Leaves the review of this bowl, from 1 to 7.
+pub fn go_on(tab: BrowserTab, bowl: Int) {
+  tab.click(if bowl < 7 { "Next bowl" } else { "See the bill" })
 }
 
 pub fn play_to_review(tab: BrowserTab, bowl: Int) {

@@ -1,7 +1,8 @@
 // Helpers that reload the page, or open it at a kept game.
-import test_tabs { BrowserTab, css, open_tab }
+import test_tabs { BrowserTab, css }
 import ../rules/bowl { Bowl }
-import ../rules/game { kept_at_question }
+import ../rules/game { kept_at }
+import ./player { open_small_tab }
 
 pub fn offers(tab: BrowserTab, bowl: Int) -> Bool {
   back = "Back to bowl {bowl}"
@@ -24,16 +25,14 @@ pub fn reload_and_go_back(tab: BrowserTab, bowl: Int) {
 
 // Opens a tab, and goes back to a game that it has kept.
 pub fn resume(kept: Str, bowl: Int) -> BrowserTab {
-  tab = open_tab("/")
-  tab.resize(390, 700)
-  tab.set_frame_rate(4)
+  tab = open_small_tab()
   tab.store(:session, "game", kept)
   reload_and_go_back(tab, bowl)
   tab
 }
 
 // Opens a tab at the final question of a game whose first bowl is this one.
-pub fn at_question(bowl: Bowl) -> BrowserTab { resume(kept_at_question([], bowl), 1) }
+pub fn at_question(bowl: Bowl) -> BrowserTab { resume(kept_at(:guessing, [], bowl), 1) }
 
 pub fn is_a_lessons_review(tab: BrowserTab) -> Bool {
   tab.has_text(css(".miss"), "You slipped most")

@@ -1,5 +1,5 @@
 // An audience that remembers the latest picture, and the notes that it has heard.
-import ../art/geometry { Area, Point, at }
+import ../art/geometry { Area, Point, at, overlap }
 import ../audience { Audience, Label, Mark, Stroke }
 
 pub port Memory {
@@ -99,11 +99,6 @@ test "a stroke touches what's within half its width of it" {
   dot = Stroke { ..line, points: [at(33.0, 24.0)], width: 11.0 }
   expect touches(line, area) and not touches(Stroke { ..line, width: 3.0 }, area)
   expect touches(dot, area) and not touches(Stroke { ..dot, width: 9.0 }, area)
-}
-
-fn overlap(one: Area, other: Area) -> Bool {
-  offset = other.corner.minus(one.corner)
-  -other.width < offset.x < one.width and -other.height < offset.y < one.height
 }
 
 pub fn words_under(labels: [Label], area: Area) -> List<Text> {

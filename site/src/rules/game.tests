@@ -224,24 +224,14 @@ test "what's kept isn't read if it's damaged, or breaks a rule of the game" {
   }
 }
 
-// A game whose third routine is about to begin, as it would be kept.
-pub fn kept_at_third_bowl(first: Bowl, second: Bowl, third: Routine) -> Text {
-  Game {
-    ..Game(1, is_lesson: first.is_lesson),
-    served: [first, second],
-    round: 2,
-    routine: third,
-  }.written()
-}
-
-// A game that's at the final question of `bowl`, after the earlier ones, as it would be kept.
-pub fn kept_at_question(earlier: [Bowl], bowl: Bowl) -> Text {
+// A game that has just come to this phase of `bowl`, after the earlier ones, as it would be kept.
+pub fn kept_at(phase: Phase, earlier: [Bowl], bowl: Bowl) -> Text {
   Game {
     ..Game(1, is_lesson: bowl.is_lesson),
     served: earlier,
     round: earlier.size,
     routine: bowl.routine,
     answers: bowl.answers,
-    phase: :guessing,
+    phase,
   }.written()
 }
