@@ -146,13 +146,20 @@ class Tab {
     }, name);
   }
 
-  async slideTo(position) {
+  // Moves the slider up from its resting place, until it reads this guess.
+  async slideTo(guess) {
     await this.shows("slide to guess");
-    await this.run(position => {
+    await this.run(async reading => {
       const slider = document.querySelector("[type=range]");
-      slider.value = position;
-      slider.dispatchEvent(new Event("input", { bubbles: true }));
-    }, position);
+      while (slider.ariaValueText !== reading) {
+        if (slider.value === slider.max) throw new Error(`the scale has no ${reading}`);
+        slider.stepUp();
+        slider.dispatchEvent(new Event("input", { bubbles: true }));
+
+        // This lets the page draw the new reading.
+        await null;
+      }
+    }, `${guess.toLocaleString("en-US")} strands`);
   }
 
   // Takes up all the room that's left in the tab's storage, or gives it back.

@@ -56,7 +56,7 @@ async function wander(tab, hasNeighbors) {
       .find(name => buttons.includes(name));
     await tab.click(next);
     if (next !== "See the bill") {
-      await tab.slideTo(oneOf([35, 65, 95]));
+      await tab.slideTo(oneOf([100, 1000, 10_000]));
       await tab.click("Count them");
       await tab.click("Skip");
     }

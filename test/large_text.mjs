@@ -40,11 +40,11 @@ const scenes = {
   }],
   "a stop": [kept(lesson, 6, "stopped", { answers: lesson.answers.slice(0, 2) }), async tab => {
     await goBack(tab, 7);
-    await tab.slideTo(154);
+    await tab.slideTo(900_000);
   }],
   "the final question": [kept(game, 6, "guessing"), async tab => {
     await goBack(tab, 7);
-    await tab.slideTo(185);
+    await tab.slideTo(10_000_000);
   }],
   "a count": [kept(game, 6, { counting: 10_000_000 }), async tab => {
     await Promise.all([tab.pauseAt("9,447,840"), goBack(tab, 7)]);

@@ -1,7 +1,7 @@
 // What the cook does in a real game, read from the canvas's pixels.
 import test_tabs { TestColor }
 import ./helpers/pixels { Stall }
-import ./helpers/player { guess_and_skip, start_game, thousand, watch_closely }
+import ./helpers/player { guess_and_skip, start_game, watch_closely }
 
 with test_tabs
 
@@ -49,7 +49,7 @@ test "in a real game, the cook acts out each move as it's called, and no other" 
     expect has_full_tray(stall) == (seen.trays.last() != 0)
     for move in seen.moves { acted.add(move) }
     tab.set_frame_rate(4)
-    guess_and_skip(tab, thousand)
+    guess_and_skip(tab, 1000)
     tab.click("Next bowl")
   }
 

@@ -1,7 +1,7 @@
 import test_tabs { becomes_true, css, open_tab, wait }
 import ./helpers/expected { expected_points, expected_trouble }
 import ./helpers/pixels { graph_color, is_gold, is_teal }
-import ./helpers/player { Seen, go_on, guess, hundred, play_bowl, start_game, ten, thousand, watch }
+import ./helpers/player { Seen, go_on, guess, play_bowl, start_game, watch }
 
 with test_tabs
 
@@ -11,7 +11,7 @@ test "each bowl runs at its own pace, and is scored against what the called move
   var score = 0
   for round in 1..=7 {
     expect tab.has_text(css(".course"), "Bowl {round} of 7")
-    seen = play_bowl(tab, thousand)
+    seen = play_bowl(tab, 1000)
     pace = [900, 800, 740, 680, 620, 560, 500][round - 1]
     expect (seen.move_time - seen.moves.size * pace).abs() < 250
     truth = seen.count()
@@ -37,9 +37,9 @@ test "the scale runs from a handful to millions" {
   set_time_limit(3m)
   tab = start_game()
   _ = watch(tab)
-  tab.type("Your guess", "185")
+  tab.press("end")
   expect tab.texts(css(".reading span")) == ["10,000,000", "millions"]
-  tab.type("Your guess", "0")
+  tab.press("home")
   expect tab.texts(css(".reading span")) == ["5", "a handful"]
 }
 
@@ -93,7 +93,7 @@ test "the count climbs to the truth before any points show" {
   set_time_limit(3m)
   tab = start_game()
   truth = watch(tab).count()
-  guess(tab, hundred)
+  guess(tab, 100)
   tab.set_frame_rate(30)
   expect becomes_true(9s, () => tab.texts(css(".figure, .places")) == ["30", "3 tens"])
   expect becomes_true(9s, () => tab.texts(css(".figure")) == [truth.with_commas()])
@@ -104,17 +104,17 @@ test "the count climbs to the truth before any points show" {
 test "a wild miss on the bowl with thirds brings more thirds" {
   set_time_limit(3m)
   tab = start_game()
-  for position in [hundred, 185] {
-    _ = play_bowl(tab, position)
+  for guessed in [100, 10_000_000] {
+    _ = play_bowl(tab, guessed)
     expect tab.count(css(".coming")) == 0
     tab.click("Next bowl")
   }
 
-  _ = play_bowl(tab, thousand)
+  _ = play_bowl(tab, 1000)
   expect tab.has_text(css(".coming"), "slipped on folds in thirds")
   tab.click("Next bowl")
   expect tab.is_visible("Bowl 4 of 7, with extra folds in thirds")
-  moves = play_bowl(tab, ten).moves
+  moves = play_bowl(tab, 10).moves
   expect moves.count(move => move == "Thirds") * 3 > moves.size
 }
 
@@ -132,7 +132,7 @@ test "the cook waits while the tab is hidden" {
 test "the working lists the moves that were called, with the count after each" {
   set_time_limit(3m)
   tab = start_game()
-  seen = play_bowl(tab, hundred)
+  seen = play_bowl(tab, 100)
   tab.click("Move by move")
   felt = [5, 10, 17, 31, 56, 100]
   rows = List.filled_by(6, i => "{i + 1}. {seen.moves[i]} {seen.counts[i + 1]} 0 {felt[i]}")
@@ -148,11 +148,11 @@ test "the working follows the tray through tosses and joins" {
   set_time_limit(3m)
   tab = start_game()
   for _ in 0..2 {
-    _ = play_bowl(tab, thousand)
+    _ = play_bowl(tab, 1000)
     tab.click("Next bowl")
   }
 
-  seen = play_bowl(tab, thousand)
+  seen = play_bowl(tab, 1000)
   expect seen.moves.has("Toss") and seen.moves.has("Join")
   tab.click("Move by move")
   expect tab.texts(css("tbody tr > :nth-child(2)")) == seen.counts.map(held => held.with_commas())
@@ -166,7 +166,7 @@ test "the bill adds up the game, graphs it, and keeps the best score" {
   tab.store(:local, "best-score", "{earlier_best}")
   var bowls = List<Seen>()
   for round in 1..=7 {
-    bowls.push(play_bowl(tab, ten))
+    bowls.push(play_bowl(tab, 10))
     go_on(tab, round)
   }
 

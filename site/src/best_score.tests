@@ -1,5 +1,5 @@
 import test_tabs { BrowserTab, css, wait }
-import ./helpers/player { go_on, guess, guess_and_skip, play_to_review, start_game, ten, thousand }
+import ./helpers/player { go_on, guess, guess_and_skip, play_to_review, start_game }
 
 with test_tabs
 
@@ -25,8 +25,8 @@ test "with two games going at once, what's kept is always the best that has been
     wait(20s)
     for step in 0..4 {
       match step {
-        0 => guess_and_skip(hasty, ten)
-        1 => guess(patient, thousand)
+        0 => guess_and_skip(hasty, 10)
+        1 => guess(patient, 1000)
         2 => wait(12s)
         else => for tab in [hasty, patient] { go_on(tab, round) }
       }

@@ -1,6 +1,6 @@
 // The bill: its total, its list of moves, its graph and "Copy result".
 import test_tabs { BrowserTab, css }
-import ./helpers/player { guess_and_skip, position_of }
+import ./helpers/player { guess_and_skip }
 import ./helpers/reloading { resume }
 import ./rules/game { kept_at }
 import ./rules/routine { Strands }
@@ -12,7 +12,7 @@ with test_tabs
 fn bill_for(first_guess: Strands, later_guess: Strands) -> BrowserTab {
   earlier = [with_a_toss(first_guess)] + List.filled(5, with_a_toss(later_guess))
   tab = resume(kept_at(:guessing, earlier, with_a_toss(later_guess)), 7)
-  guess_and_skip(tab, position_of(later_guess))
+  guess_and_skip(tab, later_guess)
   tab.click("See the bill")
   tab
 }

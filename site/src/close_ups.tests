@@ -5,7 +5,7 @@ import ./art/geometry { is_on_canvas }
 import ./art/ink { dough }
 import ./audience { Audience }
 import ./helpers/measuring { screens }
-import ./helpers/player { guess, hundred }
+import ./helpers/player { guess }
 import ./helpers/reloading { at_question }
 import ./helpers/spectator { Memory, Spectator, words_in }
 import ./rules/bowl { Bowl }
@@ -32,7 +32,7 @@ fn making(count: Int) -> Bowl {
 // The count rests on its total for a second and a half, so this leaves the frames short.
 fn finish_count(bowl: Bowl) -> BrowserTab {
   tab = at_question(bowl)
-  guess(tab, hundred)
+  guess(tab, 100)
   expect becomes_true(15s, () => tab.texts(css(".figure")) == [bowl.routine.count().with_commas()])
   wait(250ms)
   tab.set_frame_rate(20)

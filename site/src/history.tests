@@ -1,8 +1,7 @@
 // The browser's Back and Forward buttons.
 import test_tabs { BrowserTab, becomes_true, css, open_blank_tab, wait }
 import ./helpers/player {
-  guess_and_skip, hundred, make_small, open_small_tab, play_bowl, play_to_review, position_of,
-  start_game, thousand, watch_lesson,
+  guess_and_skip, make_small, open_small_tab, play_bowl, play_to_review, start_game, watch_lesson,
 }
 import ./helpers/reloading {
   has_plain_welcome, is_a_lessons_review, offers, reload_and_go_back, resume,
@@ -27,7 +26,7 @@ test "Back offers the tab's latest game, whatever the page showed when it was le
   tab = open_small_tab()
   if left_at == "a plain welcome" { open_again(tab) }
   tab.click("Start cooking")
-  _ = play_bowl(tab, hundred)
+  _ = play_bowl(tab, 100)
   expect tab.texts(css(".score")) == ["52 points"]
   if left_at == "a welcome with a game" { tab.reload() }
   if left_at != "a plain welcome" {
@@ -38,7 +37,7 @@ test "Back offers the tab's latest game, whatever the page showed when it was le
 
   for _ in 2..=3 {
     tab.click("Next bowl")
-    _ = play_bowl(tab, thousand)
+    _ = play_bowl(tab, 1000)
   }
 
   review = tab.screen().lines()[1..].join("\n")
@@ -55,7 +54,7 @@ test "Back gives no second guess at a finished game's last bowl" {
   tab = at_last_question()
   open_again(tab)
   tab.click("Back to bowl 7")
-  guess_and_skip(tab, position_of(15))
+  guess_and_skip(tab, 15)
   tab.click("See the bill")
   expect tab.has_text(css("h2"), "211 of 700.")
   tab.back()
@@ -68,8 +67,8 @@ test "Back and Forward both lead to a lesson that has replaced the game" {
   play_to_review(tab, 2)
   open_again(tab)
   tab.click("Take a lesson")
-  _ = watch_lesson(tab, _ => hundred)
-  guess_and_skip(tab, 185)
+  _ = watch_lesson(tab, _ => 100)
+  guess_and_skip(tab, 10_000_000)
   tab.back()
   expect offers(tab, 1)
   tab.click("Back to bowl 1")
@@ -77,8 +76,8 @@ test "Back and Forward both lead to a lesson that has replaced the game" {
 
   wait(750ms)
   tab.click("Next bowl")
-  _ = watch_lesson(tab, _ => hundred)
-  guess_and_skip(tab, 185)
+  _ = watch_lesson(tab, _ => 100)
+  guess_and_skip(tab, 10_000_000)
   review = tab.texts(css(".progress, #verdict"))
   tab.forward()
   expect offers(tab, 2)
@@ -91,12 +90,12 @@ test "coming straight back loses no review, bill or unsaved game, even if anothe
   left_at = each("a review", "a bill", "an unsaved review")
   tab = at_last_question()
   tab.set_storage_full(left_at == "an unsaved review")
-  guess_and_skip(tab, position_of(15))
+  guess_and_skip(tab, 15)
   if left_at == "a bill" { tab.click("See the bill") }
   shown = tab.screen()
   open_again(tab)
   tab.set_storage_full(false)
-  _ = play_bowl(start_game(), thousand)
+  _ = play_bowl(start_game(), 1000)
   tab.back()
   expect tab.screen() == shown
 }
@@ -106,7 +105,7 @@ test "Back doesn't bring back a bill or an unsaved game, once a later game hasn'
   left_at = each("a bill", "an unsaved review")
   tab = at_last_question()
   tab.set_storage_full(true)
-  guess_and_skip(tab, position_of(15))
+  guess_and_skip(tab, 15)
   if left_at == "a bill" { tab.click("See the bill") }
   open_again(tab)
   tab.set_storage_full(true)

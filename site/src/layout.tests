@@ -7,11 +7,10 @@ import ./helpers/expected { sign_of }
 import ./helpers/measuring { is_in_sight, screens }
 import ./helpers/pixels { graph_point }
 import ./helpers/player {
-  go_on, guess, guess_and_skip, play_bowl, position_of, start_game, start_lesson, thousand, watch,
-  watch_lesson,
+  answer, go_on, guess, guess_and_skip, just_under, play_bowl, rounded_up, slide_to, start_game,
+  start_lesson, watch, watch_lesson,
 }
 import ./helpers/spectator { Memory, Spectator, touches, words_in, words_under }
-import ./rules/scale { stops }
 
 with test_tabs
 
@@ -65,7 +64,7 @@ fn misfits(tab: BrowserTab) -> List<Text> {
 test "the working shows every digit of a count over 100,000" {
   set_time_limit(5m)
   tab = start_game()
-  while play_bowl(tab, thousand).count() < 100_000 { tab.click("Next bowl") }
+  while play_bowl(tab, 1000).count() < 100_000 { tab.click("Next bowl") }
   tab.resize(1280, 800)
   tab.click("Move by move")
   expect not tab.overflows_horizontally(css("td, td *"))
@@ -82,7 +81,7 @@ test "the words and buttons fit at every point in a game, even with the longest 
   for round in 1..=7 {
     expect misfits(tab) == []
     _ = watch(tab)
-    tab.type("Your guess", "185")
+    slide_to(tab, 10_000_000)
     expect misfits(tab) == []
     tab.click("Count them")
     wait(750ms)
@@ -104,7 +103,7 @@ test "on a phone that's held sideways, the count plays in sight" {
   tab = start_game()
   tab.resize(667, 331)
   _ = watch(tab)
-  guess(tab, thousand)
+  guess(tab, 1000)
   wait(1s)
   expect is_in_sight(tab, css("canvas"), 331)
 }
@@ -122,7 +121,7 @@ test "every picture begins wholly in sight, and so does the slider, whatever the
     var checks: List<(Text, Bool)> = [("the cook", is_in_sight(tab, css("canvas"), height))]
     _ = watch(tab)
     checks.push(("the slider", is_in_sight(tab, "Your guess", height)))
-    guess(tab, thousand)
+    guess(tab, 1000)
     wait(750ms)
     checks.push(("the count", is_in_sight(tab, css("canvas"), height)))
     checks.push(("its total", is_in_sight(tab, css(".figure"), height)))
@@ -191,7 +190,7 @@ test "each word on a finished close-up or a graph can be read" with Audience, Me
     truth = watch(tab).count()
 
     // A close guess crowds the two figures together, and the highest makes the longest figure.
-    guess(tab, if round is 2 | 3 { 185 } else { position_of(truth) - 1 })
+    guess(tab, if round is 2 | 3 { 10_000_000 } else { just_under(truth) })
     expect becomes_true(15s, () => tab.texts(css(".figure")) == [truth.with_commas()])
     (width, height) = screens[0]
     tab.resize(width, height)
@@ -216,15 +215,15 @@ test "a bowl's graph has both its figures, and hides nothing, however far out th
   var hidden = List<Text>()
 
   // These run from 115× too low to 5,000× too high, on routines of 6 to 30 moves.
-  for round, position in [155, 65, 20, 5, 125, 155, 120] {
+  for round, guessed in [1_000_000, 1000, 32, 10, 100_000, 1_000_000, 70_000] {
     if round > 0 { tab.click("Next bowl") }
-    seen = play_bowl(tab, position)
+    seen = play_bowl(tab, guessed)
     wait(1s)
     for _ in 0..2 {
       hidden.append(on_each_screen(tab, () => {
         faults = hidden_on_graph(tab)
         expect words_in(gold).has(seen.count().with_commas())
-        expect words_in(teal).has(stops[position].with_commas())
+        expect words_in(teal).has(guessed.with_commas())
         faults
       }))
 
@@ -270,9 +269,9 @@ test "a graph's moves are labeled in one clear row, however many there are"
   set_time_limit(10m)
   tab = start_game()
   var faults = List<Text>(), sizes = List<Int>()
-  for round, position in [95, 95, 20, 65, 95, 65, 120] {
+  for round, guessed in [10_000, 10_000, 32, 1000, 10_000, 1000, 70_000] {
     if round > 0 { tab.click("Next bowl") }
-    moves = play_bowl(tab, position).moves
+    moves = play_bowl(tab, guessed).moves
     sizes.push(moves.size)
     faults.append(on_each_screen(tab, () => faults_in_row(tab, moves)))
   }
@@ -287,12 +286,12 @@ test "the words and buttons fit at every point in a lesson, even with the longes
   for round in 1..=7 {
     _ = watch_lesson(tab, seen => {
       if seen.answers.size == 1 and round == 3 { expect misfits(tab) == [] }
-      185
+      10_000_000
     })
 
-    tab.type("Your guess", "185")
+    slide_to(tab, 10_000_000)
     expect misfits(tab) == []
-    guess_and_skip(tab, 185)
+    guess_and_skip(tab, 10_000_000)
     expect misfits(tab) == []
     tab.click("Move by move")
     expect misfits(tab) == []
@@ -319,8 +318,7 @@ test "each stop's question is in sight, and so is the cook again after it, whate
       }
 
       if tab.is_visible("Count them") { break }
-      tab.type("Your guess", "{thousand}")
-      tab.click("Carry on")
+      answer(tab, 1000)
       seen.watch_on(tab, 250, _ => {
         if not is_in_sight(tab, css("canvas"), height) {
           hidden.push("the cook at {width}×{height}")
@@ -328,7 +326,7 @@ test "each stop's question is in sight, and so is the cook again after it, whate
       })
     }
 
-    guess_and_skip(tab, thousand)
+    guess_and_skip(tab, 1000)
     tab.click("Next bowl")
   }
 
@@ -343,12 +341,12 @@ test "a lesson's graph hides nothing, wherever the guesses are"
   for round in 1..=7 {
     // The guesses are on the count, at the top of the scale, or at its two ends in turn.
     seen = watch_lesson(tab, so_far => match round % 3 {
-      1 => max(position_of(so_far.count()), 1)
-      2 => 185
-      else => [185, 1][so_far.answers.size % 2]
+      1 => max(rounded_up(so_far.count()), 6)
+      2 => 10_000_000
+      else => [10_000_000, 6][so_far.answers.size % 2]
     })
 
-    guess_and_skip(tab, [1, position_of(seen.count()), 185][round % 3])
+    guess_and_skip(tab, [6, rounded_up(seen.count()), 10_000_000][round % 3])
     wait(1s)
     for _ in 0..2 {
       hidden.append(on_each_screen(tab, () => {
@@ -382,12 +380,11 @@ test "after a reload, the way back fits and is in sight, and so is what it leads
         }
         else => {
           while not tab.is_visible("Count them") {
-            tab.type("Your guess", "{thousand}")
-            tab.click("Carry on")
+            answer(tab, 1000)
             expect becomes_true(9s, () => tab.is_visible("Your guess"))
           }
 
-          guess_and_skip(tab, thousand)
+          guess_and_skip(tab, 1000)
           [css("canvas"), css("h2")]
         }
       }

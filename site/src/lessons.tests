@@ -4,10 +4,11 @@ import ./art/geometry { at }
 import ./audience { Audience }
 import ./helpers/pixels { color_at, graph_point, is_gold, is_teal }
 import ./helpers/player {
-  Seen, all_or_nothing, go_on, guess_and_skip, open_small_tab, play_lesson_bowl, start_lesson, ten,
+  Seen, all_or_nothing, go_on, guess_and_skip, open_small_tab, play_lesson_bowl, start_lesson,
   watch, watch_lesson,
 }
 import ./helpers/spectator { Memory, Spectator, words }
+import ./rules/scale { stops }
 
 with test_tabs
 
@@ -101,11 +102,13 @@ test "a lesson stops where it should, gives nothing away, and scores only its fi
       expect tab.value("Your guess") == "0" and tab.is_focused("Your guess")
       expect words() == ["?", "strands"]
       expect tab.texts(css(".score")) == ["{score} points"]
-      ten + 4 * so_far.moves.size + round
+
+      // Each answer differs from the last, so that the reminder has to keep up.
+      stops[5 + 4 * so_far.moves.size + round]
     })
 
     fifths = List.filled_by((seen.moves.size - 1) / 5, i => 5 * (i + 1))
-    expect seen.answers.map(answer => answer.0) == fifths.filter(moves => seen.counts[moves] >= 5)
+    expect seen.answers.map(given => given.0) == fifths.filter(moves => seen.counts[moves] >= 5)
     expect tab.texts(css("#question > *, .reading span")) == question(seen, true)
     guess_and_skip(tab, all_or_nothing(seen.count(), round <= 5))
     if round <= 5 { score += 100 }

@@ -6,8 +6,7 @@ import ./audience { Audience }
 import ./helpers/expected { sign_of }
 import ./helpers/pixels { color_at, graph_point, is_bright, is_gold, is_teal }
 import ./helpers/player {
-  Seen, go_on, guess, guess_and_skip, hundred, play_bowl, start_game, thousand, watch,
-  watch_closely,
+  Seen, go_on, guess, guess_and_skip, play_bowl, start_game, watch, watch_closely,
 }
 import ./helpers/reloading { at_question }
 import ./helpers/spectator { Memory, Spectator, words, words_in, words_near }
@@ -29,7 +28,7 @@ test "the placard shows the opening handful, then each move as it's called, and 
 
     expect opening == ["{seen.counts[0]}", "strands"]
     expect words() == ["?", "strands"]
-    guess_and_skip(tab, thousand)
+    guess_and_skip(tab, 1000)
     tab.click("Next bowl")
   }
 }
@@ -53,7 +52,7 @@ test "the graph names its moves in order, and ends its lines with the count and 
   set_time_limit(5m)
   tab = start_game()
   for _ in 0..3 {
-    seen = play_bowl(tab, thousand)
+    seen = play_bowl(tab, 1000)
     wait(1s)
     columns = seen.counts.size
     expect column_labels(tab, columns)[1..] == seen.moves.map(move => "{sign_of(move)}")
@@ -68,15 +67,15 @@ test "a small phone's graph has a short routine's signs, and every fifth number 
   set_time_limit(5m)
   tab = start_game()
   tab.resize(320, 568)
-  expect play_bowl(tab, 155).count() == 192
+  expect play_bowl(tab, 1_000_000).count() == 192
   expect column_labels(tab, 7) == ["", "×2", "×2", "×2", "×2", "×2", "×2"]
-  for position in [65, 20, 5, 125] {
+  for guessed in [1000, 32, 10, 100_000] {
     tab.click("Next bowl")
-    _ = play_bowl(tab, position)
+    _ = play_bowl(tab, guessed)
   }
 
   tab.click("Next bowl")
-  expect play_bowl(tab, thousand).moves.size == 30
+  expect play_bowl(tab, 1000).moves.size == 30
   expect column_labels(tab, 31)
     == List.filled_by(31, move => if move > 0 and move % 5 == 0 { "{move}" } else { "" })
 }
@@ -84,7 +83,7 @@ test "a small phone's graph has a short routine's signs, and every fifth number 
 test "a wide graph spells out its moves, and has each figure where it belongs" {
   set_time_limit(3m)
   tab = start_game()
-  seen = play_bowl(tab, hundred)
+  seen = play_bowl(tab, 100)
   expect seen.count() == 192 and seen.moves != seen.moves.reversed()
   tab.resize(800, 1000)
   wait(1s)
@@ -113,7 +112,7 @@ test "a lesson's key says how many guesses the gut's line is from, where there's
     (taught([], with_thirds(5)), "Your gut, from your guess"),
   )
   tab = at_question(bowl)
-  guess_and_skip(tab, hundred)
+  guess_and_skip(tab, 100)
   tab.resize(1000, 800)
   wait(1s)
   expect words_in(teal) == ["100", key]
@@ -125,7 +124,7 @@ test "a lesson's key says how many guesses the gut's line is from, where there's
 test "on a small phone, the key doesn't cover a guess at the top of the graph" {
   set_time_limit(3m)
   tab = start_game()
-  _ = play_bowl(tab, 185)
+  _ = play_bowl(tab, 10_000_000)
   tab.resize(320, 568)
   wait(1s)
   label = Memory.labels().first_where(label => label.text == "10,000,000") else panic("no guess")
@@ -156,12 +155,12 @@ test "on a phone, a low guess's figure doesn't break the noodles' line" {
   var broken = List<Text>()
 
   // These guesses lead to the two bowls below. Each has the tops of its plain and its log axis.
-  for round, position in [5, 155, 20, 5, 5, 5, 120] {
+  for round, guessed in [10, 1_000_000, 32, 10, 10, 10, 70_000] {
     if round > 0 { tab.click("Next bowl") }
-    seen = play_bowl(tab, position)
-    (count, guessed, tops) = match round {
-      2 => (1152, 32, [1500.0, 1e4])
-      6 => (3_849_120, 70_000, [4e6, 1e7])
+    seen = play_bowl(tab, guessed)
+    (count, tops) = match round {
+      2 => (1152, [1500.0, 1e4])
+      6 => (3_849_120, [4e6, 1e7])
       else => continue
     }
 
@@ -192,7 +191,7 @@ test "the close-up labels its sheaves with sizes that add up to the count" {
   set_time_limit(3m)
   tab = start_game()
   expect watch(tab).count() == 192
-  guess(tab, hundred)
+  guess(tab, 100)
   wait(2s)
   expect words().is_empty()
   expect becomes_true(9s, () => tab.texts(css(".figure")) == ["192"])
@@ -205,8 +204,8 @@ test "the bill's graph has each bowl's own count and guess" {
   tab = start_game()
   guesses = [10, 5_000_000, 300, 70, 20_000, 1000, 400_000]
   var bowls = List<Seen>()
-  for position in [5, 176, 49, 30, 104, 65, 143] {
-    bowls.push(play_bowl(tab, position))
+  for guessed in guesses {
+    bowls.push(play_bowl(tab, guessed))
     go_on(tab, bowls.size)
   }
 

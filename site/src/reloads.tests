@@ -2,9 +2,8 @@
 import test_tabs { BrowserTab, becomes_true, css, wait }
 import ./audience { Audience }
 import ./helpers/player {
-  all_or_nothing, go_on, guess, guess_and_skip, hundred, open_small_tab, play_bowl,
-  play_lesson_bowl, play_to_review, position_of, start_game, start_lesson, thousand, watch,
-  watch_lesson,
+  all_or_nothing, answer, go_on, guess, guess_and_skip, open_small_tab, play_bowl, play_lesson_bowl,
+  play_to_review, slide_to, start_game, start_lesson, watch, watch_lesson,
 }
 import ./helpers/reloading {
   has_plain_welcome, is_a_lessons_review, offers, reload_and_go_back, resume,
@@ -25,7 +24,7 @@ fn after_two_bowls(first: Bowl, second: Bowl) -> BrowserTab {
 test "a game comes back at its review, with its points and the special that it has earned" {
   set_time_limit(3m)
   tab = after_two_bowls(with_cuts(100), with_thirds(300))
-  _ = play_bowl(tab, position_of(25))
+  _ = play_bowl(tab, 25)
   reload_and_go_back(tab, 3)
   expect tab.texts(css(".bowls .served, .score")) == ["52", "100", "12", "164 points"]
   expect tab.texts(css("h2, .coming")) == [
@@ -78,7 +77,7 @@ test "Log scale lasts from bowl to bowl, but a reload turns it off and closes th
   play_to_review(tab, 1)
   tab.click("Log scale")
   tab.click("Next bowl")
-  _ = play_bowl(tab, thousand)
+  _ = play_bowl(tab, 1000)
   expect tab.is_checked("Log scale")
   tab.click("Move by move")
   expect tab.count(css("dialog")) == 1
@@ -131,8 +130,8 @@ test "beginning afresh puts an end to the game that was kept" {
   expect offers(tab, 5)
   tab.click("Take a lesson")
   expect tab.texts(css(".score, .course")) == ["0 points", "Bowl 1 of 7"]
-  _ = watch_lesson(tab, _ => hundred)
-  guess_and_skip(tab, 185)
+  _ = watch_lesson(tab, _ => 100)
+  guess_and_skip(tab, 10_000_000)
   reload_and_go_back(tab, 1)
   expect is_a_lessons_review(tab)
 
@@ -141,7 +140,7 @@ test "beginning afresh puts an end to the game that was kept" {
   tab.click("Start cooking")
   reload_and_go_back(tab, 1)
   expect tab.texts(css(".bowls .served, .course")) == ["Bowl 1 of 7"]
-  _ = play_bowl(tab, 185)
+  _ = play_bowl(tab, 10_000_000)
   expect not is_a_lessons_review(tab)
 }
 
@@ -154,7 +153,7 @@ test "each tab keeps its own game, and a new one has none" {
   second.reload()
   expect has_plain_welcome(second)
   second.click("Take a lesson")
-  _ = watch_lesson(second, _ => hundred)
+  _ = watch_lesson(second, _ => 100)
   guess_and_skip(second, 185)
   reviews = [first.screen(), second.screen()]
   for tab in [first, second] { tab.reload() }
@@ -194,7 +193,7 @@ test "if the storage fills up, a reload doesn't offer a counted bowl to play aga
   tab = start_game()
   _ = watch(tab)
   tab.set_storage_full(true)
-  guess_and_skip(tab, thousand)
+  guess_and_skip(tab, 1000)
   tab.reload()
   expect has_plain_welcome(tab)
 }
@@ -226,13 +225,12 @@ test "a reload gives no second look at a routine, and no second guess" {
   set_time_limit(3m)
   tab = start_lesson()
   _ = watch(tab)
-  tab.type("Your guess", "{thousand}")
+  slide_to(tab, 1000)
   reload_and_go_back(tab, 1)
   expect tab.texts(css("h2, .figure")) == ["How many so far?", "?"]
   expect tab.is_focused("Your guess") and tab.is_disabled("Carry on")
 
-  tab.type("Your guess", "{position_of(90)}")
-  tab.click("Carry on")
+  answer(tab, 90)
   reload_and_go_back(tab, 1)
   expect tab.texts(css(".figure")) == ["Carrying on…"]
 
@@ -241,7 +239,7 @@ test "a reload gives no second look at a routine, and no second guess" {
   expect tab.texts(css("h2, .reminder")) == ["How many noodles now?", "Last time you said 90."]
 
   // The player has seen the whole count, but it hasn't been scored yet.
-  guess(tab, hundred)
+  guess(tab, 100)
   expect becomes_true(9s, () => tab.texts(css(".figure")) == ["192"])
   reload_and_go_back(tab, 1)
   expect tab.is_visible("You guessed 100") and tab.texts(css(".score")) == ["0 points"]

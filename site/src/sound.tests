@@ -1,6 +1,6 @@
 import test_tabs { css }
 import ./audience { Audience }
-import ./helpers/player { guess_and_skip, play_bowl, position_of, start_game, watch_closely }
+import ./helpers/player { guess_and_skip, play_bowl, start_game, watch_closely }
 import ./helpers/reloading { at_question }
 import ./helpers/spectator { Memory, Spectator }
 import ./rules/samples { with_cuts }
@@ -26,13 +26,13 @@ test "each move plays its own tune once, and nothing plays with the sound off" {
     i => "{i + 1}. {if seen.moves[i] == "Fold" { "262 392" } else { "1047 784" }}",
   )
 
-  // A guess of 200 gets full points for these 192, and so the whole of a C major chord.
-  guess_and_skip(tab, 44)
+  // This gets full points for these 192, and so the whole of a C major chord.
+  guess_and_skip(tab, 200)
   expect new_notes() == "262 330 392 523 659"
 
   tab.click("Sound")
   tab.click("Next bowl")
-  _ = play_bowl(tab, 44)
+  _ = play_bowl(tab, 200)
   expect Memory.new_notes().is_empty()
 }
 
@@ -40,6 +40,6 @@ test "a review plays more of its chord for more points" {
   set_time_limit(3m)
   (guessed, score, chord) = each((10_000, "1 point", "262"), (100, "52 points", "262 330 392"))
   tab = at_question(with_cuts(5))
-  guess_and_skip(tab, position_of(guessed))
+  guess_and_skip(tab, guessed)
   expect tab.texts(css(".score")) == [score] and new_notes() == chord
 }

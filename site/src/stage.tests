@@ -2,7 +2,7 @@ import test_tabs { TestColor, becomes_true, css, open_tab, wait }
 import ./art/geometry { at }
 import ./art/sheaves
 import ./helpers/pixels { Stall, color_at, graph_color, is_dough, is_gold, is_teal }
-import ./helpers/player { guess, hundred, play_bowl, start_game, ten, watch }
+import ./helpers/player { guess, play_bowl, start_game, watch }
 
 with test_tabs
 
@@ -26,7 +26,7 @@ test "the close-up ends on every strand, with the guessed ones in their own colo
   tab = start_game()
   truth = watch(tab).count()
   tab.resize(800, 800)
-  guess(tab, ten)
+  guess(tab, 10)
   expect becomes_true(9s, () => tab.texts(css(".figure")) == [truth.with_commas()])
   wait(1s)
 
@@ -45,7 +45,7 @@ test "the close-up ends on every strand, with the guessed ones in their own colo
 test "the graph has the count and the gut after each move, on either scale" {
   set_time_limit(3m)
   tab = start_game()
-  counts = play_bowl(tab, hundred).counts
+  counts = play_bowl(tab, 100).counts
   expect counts == [3, 6, 12, 24, 48, 96, 192]
   expect tab.texts(css(".miss"))
     == ["That's 1.9× too low, for 52 points. It's as if each ×2 felt like ×1.79."]
@@ -72,7 +72,7 @@ test "with reduced motion, the count cuts straight to the first ten strands" {
   tab = start_game()
   tab.set_reduced_motion(true)
   _ = watch(tab)
-  guess(tab, ten)
+  guess(tab, 10)
   wait(250ms)
   first_look = List.filled_by(30, x => color_at(tab, at(F64(x) * 12.0, 150.0)))
   wait(1500ms)
@@ -100,7 +100,7 @@ test "on a phone that's held sideways, each routine starts with the whole cook i
   set_time_limit(3m)
   tab = start_game()
   tab.resize(844, 390)
-  _ = play_bowl(tab, ten)
+  _ = play_bowl(tab, 10)
   tab.scroll_by(css("canvas"), 0.0, 400.0)
   expect tab.bounding_box(css("canvas")).y < 0.0
   tab.click("Next bowl")

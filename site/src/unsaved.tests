@@ -2,9 +2,7 @@
 import random
 import test_tabs { BrowserTab, css, wait }
 import ./helpers/measuring { is_in_sight, screens }
-import ./helpers/player {
-  guess, guess_and_skip, position_of, start_game, thousand, watch, watch_closely,
-}
+import ./helpers/player { guess, guess_and_skip, slide_to, start_game, watch, watch_closely }
 import ./helpers/reloading { has_plain_welcome, offers, resume }
 import ./rules/game { kept_at }
 import ./rules/samples { with_cuts, with_thirds }
@@ -20,7 +18,7 @@ fn unsaved_review() -> BrowserTab {
   tab = resume(kept_at(:guessing, [with_cuts(100)], with_thirds(5)), 2)
   expect not is_warned(tab)
   tab.set_storage_full(true)
-  guess_and_skip(tab, position_of(300))
+  guess_and_skip(tab, 300)
   expect tab.texts(css(".score")) == ["152 points"] and is_warned(tab)
   tab
 }
@@ -44,7 +42,7 @@ test "the warning goes once the game is kept again" {
 
 // Does what the page is waiting for, if anything, and lets half a second pass.
 fn play_on(tab: BrowserTab) {
-  if tab.is_visible("Your guess") { tab.type("Your guess", "{thousand}") }
+  if tab.is_visible("Your guess") { slide_to(tab, 1000) }
   if tab.count(css(".dock button")) > 0 { tab.click(css(".dock button:last-child")) }
   wait(500ms)
 }
@@ -102,7 +100,7 @@ test "the warning is in sight, and so is all that would be without it, whatever 
           ["Your guess", css("#question"), css(".figure")]
         }
         2 => {
-          guess(tab, thousand)
+          guess(tab, 1000)
           [css("canvas"), css(".figure")]
         }
         else => {

@@ -3,10 +3,9 @@ import test_tabs { BrowserTab, css }
 import ./helpers/expected { expected_trouble, lesson_trouble }
 import ./helpers/measuring { screens }
 import ./helpers/player {
-  Seen, go_on, guess_and_skip, play_bowl, play_lesson_bowl, position_of, start_game, start_lesson,
+  Seen, go_on, guess_and_skip, play_bowl, play_lesson_bowl, rounded_up, start_game, start_lesson,
   watch, watch_lesson,
 }
-import ./rules/scale { stops }
 
 with test_tabs
 
@@ -15,9 +14,9 @@ const every_move = ["Fold", "Cut", "Thirds", "Toss", "Join"]
 // Plays a bowl as far as its review, and guesses about `factor` times its count.
 fn aim(tab: BrowserTab, factor: F64) -> (Seen, Int) {
   seen = watch(tab)
-  position = position_of((F64(seen.count()) * factor).to_int_clamped())
-  guess_and_skip(tab, position)
-  (seen, stops[position])
+  guessed = rounded_up((F64(seen.count()) * factor).to_int_clamped())
+  guess_and_skip(tab, guessed)
+  (seen, guessed)
 }
 
 test "the bill lists the moves by their trouble, and a larger one has a longer bar" {
@@ -72,14 +71,14 @@ test "each review names the move with the largest misses so far, and says that i
   set_time_limit(5m)
 
   // Between them, these two games have every move as a special.
-  (positions, specials) = each(
-    ([95, 95, 20, 65, 95], ["Cut", "Toss", "Join"]),
-    ([5, 155, 20, 5, 5], ["Thirds", "Fold", "Cut"]),
+  (guesses, specials) = each(
+    ([10_000, 10_000, 32, 1000, 10_000], ["Cut", "Toss", "Join"]),
+    ([10, 1_000_000, 32, 10, 10], ["Thirds", "Fold", "Cut"]),
   )
   tab = start_game()
   var bowls = List<(Seen, Int)>(), named = List<Text>()
-  for position in positions {
-    bowls.push((play_bowl(tab, position), stops[position]))
+  for guessed in guesses {
+    bowls.push((play_bowl(tab, guessed), guessed))
     if bowls.size >= 3 {
       others = every_move.filter(move => named.last() != move)
       worst = others.sorted_by(move => -expected_trouble(bowls, move))[0]
@@ -126,10 +125,10 @@ test "a lesson's bill lists the moves by the misses on their stretches" {
   tab = start_lesson()
   var bowls = List<(Seen, Int)>()
   for round in 1..=7 {
-    seen = watch_lesson(tab, so_far => position_of(so_far.count() * (1 + so_far.moves.size % 3)))
-    position = position_of(seen.count() / round)
-    guess_and_skip(tab, position)
-    bowls.push((seen, stops[position]))
+    seen = watch_lesson(tab, so_far => rounded_up(so_far.count() * (1 + so_far.moves.size % 3)))
+    guessed = rounded_up(seen.count() / round)
+    guess_and_skip(tab, guessed)
+    bowls.push((seen, guessed))
     go_on(tab, round)
   }
 

@@ -1,7 +1,7 @@
 // What can be seen of "Move by move".
 import test_tabs { BoundingBox, BrowserTab, css }
 import ./helpers/measuring { screens }
-import ./helpers/player { guess_and_skip, hundred }
+import ./helpers/player { guess_and_skip }
 import ./helpers/reloading { at_question }
 import ./rules/bowl { Answer, Bowl }
 import ./rules/samples { taught, with_a_slow_start, with_cuts, with_nine_millions }
@@ -54,7 +54,7 @@ test "on a sideways phone, the working opens with its headings, and the rest can
 
   (bowl, count) = each((with_cuts(5), "192"), (lesson, "1,152"))
   tab = at_question(bowl)
-  guess_and_skip(tab, hundred)
+  guess_and_skip(tab, 100)
   for window in [(667, 331), (844, 340)] {
     tab.resize(window.0, window.1)
     tab.click("Move by move")
@@ -75,7 +75,7 @@ test "the working opens with its headings and Close on every screen, however lon
   wild = taught([10_000_000, 5, 10_000_000, 5, 10_000_000], with_nine_millions(5))
   bowl = each(with_cuts(5), taught([90], with_cuts(5)), with_nine_millions(5), wild)
   tab = at_question(bowl)
-  guess_and_skip(tab, 185)
+  guess_and_skip(tab, 10_000_000)
   var hidden = List<Text>()
   for (width, height) in screens {
     tab.resize(width, height)

@@ -65,14 +65,13 @@ pub fn Seen.watch_on(edit self, tab: BrowserTab, glance: Int, look: fn(Seen)) {
   }
 }
 
-// Follows a lesson's routine to its final question. `choose` gives the slider's position at a stop.
+// Follows a lesson's routine to its final question. `choose` gives the guess at a stop.
 pub fn watch_lesson(tab: BrowserTab, choose: fn(Seen) -> Int) -> Seen {
   var seen = watch(tab)
   while tab.is_visible("How many so far?") {
-    position = choose(seen)
-    tab.type("Your guess", "{position}")
-    tab.click("Carry on")
-    seen.answers.push((seen.moves.size, stops[position]))
+    strands = choose(seen)
+    answer(tab, strands)
+    seen.answers.push((seen.moves.size, strands))
     seen.watch_on(tab, 250, _ => {})
   }
 
@@ -95,41 +94,54 @@ fn Seen.follow(edit self, call: Str) {
   @trays.push(new_tray)
 }
 
-// Slider positions for round guesses. There are 30 to each power of ten.
-pub const ten = 5
-pub const hundred = 35
-pub const thousand = 65
-
-// The position of the lowest guess that reaches `strands`.
-pub fn position_of(strands: Int) -> Int { stops.partition_point(stop => stop < strands) }
-
-// A position that scores 100 for this count, or else 0.
-pub fn all_or_nothing(count: Int, is_right: Bool) -> Int {
-  if is_right { position_of(count) } else if count > 10_000 { 1 } else { 185 }
+// The lowest guess on the scale that reaches this count.
+pub fn rounded_up(count: Int) -> Int {
+  stops.first_where(strands => strands >= count) else panic("{count} is off the scale")
 }
 
-pub fn guess(tab: BrowserTab, position: Int) {
+// The highest guess on the scale that's short of this count.
+pub fn just_under(count: Int) -> Int {
+  stops.last_where(strands => strands < count) else panic("no guess is under {count}")
+}
+
+// A guess that scores 100 for this count, or else 0.
+pub fn all_or_nothing(count: Int, is_right: Bool) -> Int {
+  if is_right { rounded_up(count) } else if count > 10_000 { 6 } else { 10_000_000 }
+}
+
+pub fn slide_to(tab: BrowserTab, strands: Int) {
+  position = stops.find_where(found => found == strands) else panic("the scale has no {strands}")
   tab.type("Your guess", "{position}")
+}
+
+// Answers one of a lesson's stops.
+pub fn answer(tab: BrowserTab, strands: Int) {
+  slide_to(tab, strands)
+  tab.click("Carry on")
+}
+
+pub fn guess(tab: BrowserTab, strands: Int) {
+  slide_to(tab, strands)
   tab.click("Count them")
 }
 
 // Plays one bowl as far as its review.
-pub fn play_bowl(tab: BrowserTab, position: Int) -> Seen {
+pub fn play_bowl(tab: BrowserTab, strands: Int) -> Seen {
   seen = watch(tab)
-  guess_and_skip(tab, position)
+  guess_and_skip(tab, strands)
   seen
 }
 
 // Plays one of a lesson's bowls as far as its review. There's a guess for each question.
 pub fn play_lesson_bowl(tab: BrowserTab, guesses: [Int]) -> Seen {
-  seen = watch_lesson(tab, so_far => position_of(guesses[so_far.answers.size]))
+  seen = watch_lesson(tab, so_far => guesses[so_far.answers.size])
   [last] = guesses[seen.answers.size..] else panic("there were {seen.answers.size} stops")
-  guess_and_skip(tab, position_of(last))
+  guess_and_skip(tab, last)
   seen
 }
 
-pub fn guess_and_skip(tab: BrowserTab, position: Int) {
-  guess(tab, position)
+pub fn guess_and_skip(tab: BrowserTab, strands: Int) {
+  guess(tab, strands)
   wait(750ms)
   tab.click("Skip")
   wait(750ms)
@@ -143,6 +155,6 @@ pub fn go_on(tab: BrowserTab, bowl: Int) {
 pub fn play_to_review(tab: BrowserTab, bowl: Int) {
   for round in 1..=bowl {
     if round > 1 { tab.click("Next bowl") }
-    _ = play_bowl(tab, thousand)
+    _ = play_bowl(tab, 1000)
   }
 }

@@ -33,3 +33,11 @@ test "each power of ten takes the same length of the scale" {
   power = 10.pow(each(1..=6))
   expect (position(power * 10) - position(power)).is_near(30.0 / 185.0, 0.0001)
 }
+
+test "there are 30 round guesses to each power of ten" {
+  positions = [0, 1, 5, 20, 30, 35, 44, 49, 65, 95, 104, 120, 143, 155, 176, 185]
+  expect positions.map(at => Int(stops[at])) == [
+    5, 6, 10, 32, 70, 100, 200, 300, 1000, 10_000, 20_000, 70_000, 400_000, 1_000_000, 5_000_000,
+    10_000_000,
+  ]
+}
