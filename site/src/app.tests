@@ -1,7 +1,7 @@
 import test_tabs { becomes_true, css, open_tab, wait }
 import ./helpers/expected { expected_points, expected_trouble }
 import ./helpers/pixels { graph_color, is_gold, is_teal }
-import ./helpers/player { Seen, go_on, guess, play_bowl, start_game, watch }
+import ./helpers/player { Seen, go_on, play_bowl, start_game, watch }
 
 with test_tabs
 
@@ -89,18 +89,6 @@ test "a bowl can be played by keyboard, but Enter alone isn't a guess" {
   expect tab.value("Your guess") == "0" and tab.is_disabled("Count them")
 }
 
-test "the count climbs to the truth before any points show" {
-  set_time_limit(3m)
-  tab = start_game()
-  truth = watch(tab).count()
-  guess(tab, 100)
-  tab.set_frame_rate(30)
-  expect becomes_true(9s, () => tab.texts(css(".figure, .places")) == ["30", "3 tens"])
-  expect becomes_true(9s, () => tab.texts(css(".figure")) == [truth.with_commas()])
-  expect tab.texts(css(".score")) == ["0 points"]
-  expect becomes_true(3s, () => tab.is_visible("Next bowl"))
-}
-
 test "a wild miss on the bowl with thirds brings more thirds" {
   set_time_limit(3m)
   tab = start_game()
@@ -127,36 +115,6 @@ test "the cook waits while the tab is hidden" {
   tab.show()
   wait(250ms)
   expect tab.texts(css(".figure"))[0].starts_with("1. ")
-}
-
-test "the working lists the moves that were called, with the count after each" {
-  set_time_limit(3m)
-  tab = start_game()
-  seen = play_bowl(tab, 100)
-  tab.click("Move by move")
-  felt = [5, 10, 17, 31, 56, 100]
-  rows = List.filled_by(6, i => "{i + 1}. {seen.moves[i]} {seen.counts[i + 1]} 0 {felt[i]}")
-  expect tab.texts(css("tbody tr")) == ["Start 3 0 3"] + rows
-  last_column = tab.bounding_box(css("th", text: "Your gut"))
-  dialog = tab.bounding_box(css("dialog"))
-  expect last_column.x + last_column.width <= dialog.x + dialog.width
-  tab.press("escape")
-  expect tab.count(css("dialog")) == 0 and tab.is_focused("Move by move")
-}
-
-test "the working follows the tray through tosses and joins" {
-  set_time_limit(3m)
-  tab = start_game()
-  for _ in 0..2 {
-    _ = play_bowl(tab, 1000)
-    tab.click("Next bowl")
-  }
-
-  seen = play_bowl(tab, 1000)
-  expect seen.moves.has("Toss") and seen.moves.has("Join")
-  tab.click("Move by move")
-  expect tab.texts(css("tbody tr > :nth-child(2)")) == seen.counts.map(held => held.with_commas())
-  expect tab.texts(css("tbody tr > :nth-child(3)")) == seen.trays.map(tray => tray.with_commas())
 }
 
 test "the bill adds up the game, graphs it, and keeps the best score" {

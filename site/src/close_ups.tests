@@ -1,13 +1,15 @@
-// The labels on a finished close-up.
-import test_tabs { BrowserTab, becomes_true, css, wait }
+// The count: its running total, and the strands and labels of its close-up.
+import test_tabs { BrowserTab, TestColor, becomes_true, css, wait }
 import ./art/axis { read_label }
-import ./art/geometry { is_on_canvas }
-import ./art/ink { dough }
+import ./art/geometry { at, is_on_canvas }
+import ./art/ink { dough, gold, teal }
+import ./art/sheaves
 import ./audience { Audience }
 import ./helpers/measuring { screens }
-import ./helpers/player { guess }
+import ./helpers/pixels { color_at, is_gold, is_teal }
+import ./helpers/player { guess, start_game, watch }
 import ./helpers/reloading { at_question }
-import ./helpers/spectator { Memory, Spectator, words_in }
+import ./helpers/spectator { Memory, Spectator, words, words_in }
 import ./rules/bowl { Bowl }
 import ./rules/routine { Move, scripted }
 import ./rules/samples { with_nine_millions }
@@ -71,4 +73,61 @@ test "on every screen, a close-up's labels are whole and add up to the count" {
 
   tab = finish_count(making(count))
   for (width, height) in screens { expect read_labels(tab, width, height).sum() == count }
+}
+
+test "the close-up labels its sheaves with sizes that add up to the count" {
+  set_time_limit(3m)
+  tab = start_game()
+  expect watch(tab).count() == 192
+  guess(tab, 100)
+  wait(2s)
+  expect words().is_empty()
+  expect becomes_true(9s, () => tab.texts(css(".figure")) == ["192"])
+  expect words_in(dough) == ["100", "92"]
+  expect words_in(teal) == ["Within your guess"] and words_in(gold) == ["Beyond it"]
+}
+
+test "the count climbs to the truth before any points show" {
+  set_time_limit(3m)
+  tab = start_game()
+  truth = watch(tab).count()
+  guess(tab, 100)
+  tab.set_frame_rate(30)
+  expect becomes_true(9s, () => tab.texts(css(".figure, .places")) == ["30", "3 tens"])
+  expect becomes_true(9s, () => tab.texts(css(".figure")) == [truth.with_commas()])
+  expect tab.texts(css(".score")) == ["0 points"]
+  expect becomes_true(3s, () => tab.is_visible("Next bowl"))
+}
+
+test "the close-up ends on every strand, with the guessed ones in their own color" {
+  set_time_limit(3m)
+  tab = start_game()
+  truth = watch(tab).count()
+  tab.resize(800, 800)
+  guess(tab, 10)
+  expect becomes_true(9s, () => tab.texts(css(".figure")) == [truth.with_commas()])
+  wait(1s)
+
+  box = tab.bounding_box(css("canvas"))
+  scale = 0.46 * box.height / sheaves.whole(truth).radius
+  var unopened: List<sheaves.Sheaf> = [sheaves.whole(truth)], colors = List<TestColor>()
+  while unopened.pop() is some(sheaf) {
+    unopened.append(sheaf.parts())
+    place = at(box.width, box.height).times(0.5).plus(sheaf.center.times(scale))
+    if sheaf.strands == 1 { colors.push(color_at(tab, place)) }
+  }
+
+  expect (colors.count(is_teal), colors.count(is_gold)) == (10, truth - 10)
+}
+
+test "with reduced motion, the count cuts straight to the first ten strands" {
+  set_time_limit(3m)
+  tab = start_game()
+  tab.set_reduced_motion(true)
+  _ = watch(tab)
+  guess(tab, 10)
+  wait(250ms)
+  first_look = List.filled_by(30, x => color_at(tab, at(F64(x) * 12.0, 150.0)))
+  wait(1500ms)
+  expect List.filled_by(30, x => color_at(tab, at(F64(x) * 12.0, 150.0))) == first_look
 }

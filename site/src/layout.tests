@@ -61,15 +61,6 @@ fn misfits(tab: BrowserTab) -> List<Text> {
   })
 }
 
-test "the working shows every digit of a count over 100,000" {
-  set_time_limit(5m)
-  tab = start_game()
-  while play_bowl(tab, 1000).count() < 100_000 { tab.click("Next bowl") }
-  tab.resize(1280, 800)
-  tab.click("Move by move")
-  expect not tab.overflows_horizontally(css("td, td *"))
-}
-
 test "the welcome's words and buttons fit every screen" {
   set_time_limit(3m)
   expect misfits(open_tab("/")) == []

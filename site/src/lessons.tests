@@ -153,16 +153,6 @@ test "clicking and typing at random breaks nothing in a lesson" {
   expect tab.is_visible("Sound")
 }
 
-test "a lesson's working gives the gut's line, and marks the player's own guesses" {
-  set_time_limit(3m)
-  tab = start_lesson()
-  _ = play_lesson_bowl(tab, [24, 12])
-  tab.click("Move by move")
-  expect tab.texts(css("tbody tr > :nth-child(2)")) == ["3", "6", "12", "24", "48", "96", "192"]
-  expect tab.texts(css("tbody tr > :nth-child(4)")) == ["3", "5", "7", "10", "16", "★ 24", "★ 12"]
-  expect tab.has_text(css("dialog p"), "★ marks your own guesses. The rest are filled in as if")
-}
-
 test "a lesson's graph passes through each guess, with a larger dot that hides nothing" {
   set_time_limit(3m)
   tab = start_lesson()

@@ -178,26 +178,6 @@ test "if what was kept can't be read, the welcome is the plain one" {
   }
 }
 
-test "with the storage full, a game can be played to its bill" {
-  set_time_limit(5m)
-  tab = open_small_tab()
-  tab.set_storage_full(true)
-  tab.click("Start cooking")
-  play_to_review(tab, 7)
-  tab.click("See the bill")
-  expect tab.has_text(css("h2"), "248 of 700.")
-}
-
-test "if the storage fills up, a reload doesn't offer a counted bowl to play again" {
-  set_time_limit(3m)
-  tab = start_game()
-  _ = watch(tab)
-  tab.set_storage_full(true)
-  guess_and_skip(tab, 1000)
-  tab.reload()
-  expect has_plain_welcome(tab)
-}
-
 test "a routine goes on from the move that was showing, which gets its whole time" {
   set_time_limit(3m)
   tab = start_game()

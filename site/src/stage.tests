@@ -1,8 +1,6 @@
-import test_tabs { TestColor, becomes_true, css, open_tab, wait }
-import ./art/geometry { at }
-import ./art/sheaves
-import ./helpers/pixels { Stall, color_at, graph_color, is_dough, is_gold, is_teal }
-import ./helpers/player { guess, play_bowl, start_game, watch }
+import test_tabs { css, open_tab, wait }
+import ./helpers/pixels { Stall, graph_color, is_dough, is_gold, is_teal }
+import ./helpers/player { play_bowl, start_game }
 
 with test_tabs
 
@@ -19,27 +17,6 @@ test "the cook starts with as many strands as the page says" {
   )
   strands = List.filled_by(69, y => column[y + 1] and not column[y]).count(is_edge => is_edge)
   expect tab.texts(css(".figure")) == ["Starting with {strands} strands"]
-}
-
-test "the close-up ends on every strand, with the guessed ones in their own color" {
-  set_time_limit(3m)
-  tab = start_game()
-  truth = watch(tab).count()
-  tab.resize(800, 800)
-  guess(tab, 10)
-  expect becomes_true(9s, () => tab.texts(css(".figure")) == [truth.with_commas()])
-  wait(1s)
-
-  box = tab.bounding_box(css("canvas"))
-  scale = 0.46 * box.height / sheaves.whole(truth).radius
-  var unopened: List<sheaves.Sheaf> = [sheaves.whole(truth)], colors = List<TestColor>()
-  while unopened.pop() is some(sheaf) {
-    unopened.append(sheaf.parts())
-    place = at(box.width, box.height).times(0.5).plus(sheaf.center.times(scale))
-    if sheaf.strands == 1 { colors.push(color_at(tab, place)) }
-  }
-
-  expect (colors.count(is_teal), colors.count(is_gold)) == (10, truth - 10)
 }
 
 test "the graph has the count and the gut after each move, on either scale" {
@@ -65,18 +42,6 @@ test "the graph has the count and the gut after each move, on either scale" {
     expect is_gold(graph_color(tab, column, 7, F64(counts[column]).log10() / 3.0))
     expect is_teal(graph_color(tab, column, 7, F64(felt[column]).log10() / 3.0))
   }
-}
-
-test "with reduced motion, the count cuts straight to the first ten strands" {
-  set_time_limit(3m)
-  tab = start_game()
-  tab.set_reduced_motion(true)
-  _ = watch(tab)
-  guess(tab, 10)
-  wait(250ms)
-  first_look = List.filled_by(30, x => color_at(tab, at(F64(x) * 12.0, 150.0)))
-  wait(1500ms)
-  expect List.filled_by(30, x => color_at(tab, at(F64(x) * 12.0, 150.0))) == first_look
 }
 
 test "the cook acts out the move that's named, and what's tossed waits on the tray" {

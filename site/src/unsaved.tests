@@ -1,8 +1,10 @@
-// The warning that a game isn't being kept.
+// Playing with the storage full, and the warning that a game isn't being kept.
 import random
 import test_tabs { BrowserTab, css, wait }
 import ./helpers/measuring { is_in_sight, screens }
-import ./helpers/player { guess, guess_and_skip, slide_to, start_game, watch, watch_closely }
+import ./helpers/player {
+  guess, guess_and_skip, open_small_tab, play_to_review, slide_to, start_game, watch, watch_closely,
+}
 import ./helpers/reloading { has_plain_welcome, offers, resume }
 import ./rules/game { kept_at }
 import ./rules/samples { with_cuts, with_thirds }
@@ -120,4 +122,24 @@ test "the warning is in sight, and so is all that would be without it, whatever 
   }
 
   expect hidden == []
+}
+
+test "with the storage full, a game can be played to its bill" {
+  set_time_limit(5m)
+  tab = open_small_tab()
+  tab.set_storage_full(true)
+  tab.click("Start cooking")
+  play_to_review(tab, 7)
+  tab.click("See the bill")
+  expect tab.has_text(css("h2"), "248 of 700.")
+}
+
+test "if the storage fills up, a reload doesn't offer a counted bowl to play again" {
+  set_time_limit(3m)
+  tab = start_game()
+  _ = watch(tab)
+  tab.set_storage_full(true)
+  guess_and_skip(tab, 1000)
+  tab.reload()
+  expect has_plain_welcome(tab)
 }

@@ -1,7 +1,7 @@
-// What can be seen of "Move by move".
+// "Move by move", which the code calls the working: what it lists, and what can be seen of it.
 import test_tabs { BoundingBox, BrowserTab, css }
 import ./helpers/measuring { screens }
-import ./helpers/player { guess_and_skip }
+import ./helpers/player { guess_and_skip, play_bowl, play_lesson_bowl, start_game, start_lesson }
 import ./helpers/reloading { at_question }
 import ./rules/bowl { Answer, Bowl }
 import ./rules/samples { taught, with_a_slow_start, with_cuts, with_nine_millions }
@@ -85,4 +85,53 @@ test "the working opens with its headings and Close on every screen, however lon
   }
 
   expect hidden == []
+}
+
+test "the working lists the moves that were called, with the count after each" {
+  set_time_limit(3m)
+  tab = start_game()
+  seen = play_bowl(tab, 100)
+  tab.click("Move by move")
+  felt = [5, 10, 17, 31, 56, 100]
+  rows = List.filled_by(6, i => "{i + 1}. {seen.moves[i]} {seen.counts[i + 1]} 0 {felt[i]}")
+  expect tab.texts(css("tbody tr")) == ["Start 3 0 3"] + rows
+  last_column = tab.bounding_box(css("th", text: "Your gut"))
+  dialog = tab.bounding_box(css("dialog"))
+  expect last_column.x + last_column.width <= dialog.x + dialog.width
+  tab.press("escape")
+  expect tab.count(css("dialog")) == 0 and tab.is_focused("Move by move")
+}
+
+test "the working follows the tray through tosses and joins" {
+  set_time_limit(3m)
+  tab = start_game()
+  for _ in 0..2 {
+    _ = play_bowl(tab, 1000)
+    tab.click("Next bowl")
+  }
+
+  seen = play_bowl(tab, 1000)
+  expect seen.moves.has("Toss") and seen.moves.has("Join")
+  tab.click("Move by move")
+  expect tab.texts(css("tbody tr > :nth-child(2)")) == seen.counts.map(held => held.with_commas())
+  expect tab.texts(css("tbody tr > :nth-child(3)")) == seen.trays.map(tray => tray.with_commas())
+}
+
+test "a lesson's working gives the gut's line, and marks the player's own guesses" {
+  set_time_limit(3m)
+  tab = start_lesson()
+  _ = play_lesson_bowl(tab, [24, 12])
+  tab.click("Move by move")
+  expect tab.texts(css("tbody tr > :nth-child(2)")) == ["3", "6", "12", "24", "48", "96", "192"]
+  expect tab.texts(css("tbody tr > :nth-child(4)")) == ["3", "5", "7", "10", "16", "★ 24", "★ 12"]
+  expect tab.has_text(css("dialog p"), "★ marks your own guesses. The rest are filled in as if")
+}
+
+test "the working shows every digit of a count over 100,000" {
+  set_time_limit(5m)
+  tab = start_game()
+  while play_bowl(tab, 1000).count() < 100_000 { tab.click("Next bowl") }
+  tab.resize(1280, 800)
+  tab.click("Move by move")
+  expect not tab.overflows_horizontally(css("td, td *"))
 }

@@ -1,13 +1,11 @@
 // The words and figures that are drawn on the canvas.
-import test_tabs { BrowserTab, becomes_true, css, wait }
+import test_tabs { BrowserTab, wait }
 import ./art/geometry { at }
-import ./art/ink { dough, faint, gold, teal }
+import ./art/ink { faint, gold, teal }
 import ./audience { Audience }
 import ./helpers/expected { sign_of }
 import ./helpers/pixels { color_at, graph_point, is_bright, is_gold, is_teal }
-import ./helpers/player {
-  Seen, go_on, guess, guess_and_skip, play_bowl, start_game, watch, watch_closely,
-}
+import ./helpers/player { Seen, go_on, guess_and_skip, play_bowl, start_game, watch_closely }
 import ./helpers/reloading { at_question }
 import ./helpers/spectator { Memory, Spectator, words, words_in, words_near }
 import ./rules/samples { taught, with_cuts, with_thirds }
@@ -185,18 +183,6 @@ test "on a phone, a low guess's figure doesn't break the noodles' line" {
   }
 
   expect broken == []
-}
-
-test "the close-up labels its sheaves with sizes that add up to the count" {
-  set_time_limit(3m)
-  tab = start_game()
-  expect watch(tab).count() == 192
-  guess(tab, 100)
-  wait(2s)
-  expect words().is_empty()
-  expect becomes_true(9s, () => tab.texts(css(".figure")) == ["192"])
-  expect words_in(dough) == ["100", "92"]
-  expect words_in(teal) == ["Within your guess"] and words_in(gold) == ["Beyond it"]
 }
 
 test "the bill's graph has each bowl's own count and guess" {
