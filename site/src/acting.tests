@@ -1,7 +1,10 @@
-// What the cook does in a real game, read from the canvas's pixels.
-import test_tabs { TestColor }
-import ./helpers/pixels { Stall }
+// What the cook does and the placard says, read from the canvas.
+import test_tabs { TestColor, css, open_tab, wait }
+import ./audience { Audience }
+import ./helpers/expected { sign_of }
+import ./helpers/pixels { Stall, is_dough }
 import ./helpers/player { guess_and_skip, start_game, watch_closely }
+import ./helpers/spectator { Memory, Spectator, words }
 
 with test_tabs
 
@@ -54,4 +57,55 @@ test "in a real game, the cook acts out each move as it's called, and no other" 
   }
 
   expect acted.size == 5
+}
+
+test "the cook starts with as many strands as the page says" {
+  set_time_limit(3m)
+  tab = start_game()
+  wait(500ms)
+
+  // Count the strands that cross the cook's chest.
+  box = tab.bounding_box(css("canvas"))
+  column = List.filled_by(
+    70,
+    y => is_dough(tab.color_at(css("canvas"), box.width / 2.0, box.height / 2.0 + F64(y))),
+  )
+  strands = List.filled_by(69, y => column[y + 1] and not column[y]).count(is_edge => is_edge)
+  expect tab.texts(css(".figure")) == ["Starting with {strands} strands"]
+}
+
+test "the cook acts out the move that's named, and what's tossed waits on the tray" {
+  set_time_limit(3m)
+  tab = open_tab("/")
+  tab.set_frame_rate(10)
+  var seen = List<Text>()
+  for _ in 0..6 {
+    // Each wait ends just before the middle of a move.
+    wait(1700ms)
+    var sights = tab.texts(css(".showing b"))
+    if Stall(tab).has_noodles(180.0, 140.0, 192.0) { sights.push("air") }
+    if Stall(tab).has_noodles(194.0, 480.0, 500.0) { sights.push("tray") }
+    seen.push(sights.join(", "))
+  }
+
+  expect seen == ["Fold ×2", "Cut ×2", "Toss ÷2, air", "Thirds ×3, tray", "Join +, tray", ""]
+}
+
+test "the placard shows the opening handful, then each move as it's called, and never the count"
+    with Audience, Memory = Spectator() {
+  set_time_limit(5m)
+  tab = start_game()
+  for _ in 0..4 {
+    wait(250ms)
+    opening = words()
+    seen = watch_closely(tab, 250, so_far => {
+      move = so_far.moves[so_far.moves.size - 1]
+      expect words() == [sign_of(move), move]
+    })
+
+    expect opening == ["{seen.counts[0]}", "strands"]
+    expect words() == ["?", "strands"]
+    guess_and_skip(tab, 1000)
+    tab.click("Next bowl")
+  }
 }

@@ -1,35 +1,20 @@
-// The words and figures that are drawn on the canvas.
-import test_tabs { BrowserTab, wait }
+// The lines, words and figures of a bowl's graph, and of the bill's.
+import test_tabs { BrowserTab, css, wait }
 import ./art/geometry { at }
 import ./art/ink { faint, gold, teal }
 import ./audience { Audience }
 import ./helpers/expected { sign_of }
-import ./helpers/pixels { color_at, graph_point, is_bright, is_gold, is_teal }
-import ./helpers/player { Seen, go_on, guess_and_skip, play_bowl, start_game, watch_closely }
+import ./helpers/measuring { on_each_screen }
+import ./helpers/pixels { color_at, graph_color, graph_point, is_bright, is_gold, is_teal }
+import ./helpers/player {
+  Seen, go_on, guess_and_skip, play_bowl, play_lesson_bowl, start_game, start_lesson,
+}
 import ./helpers/reloading { at_question }
-import ./helpers/spectator { Memory, Spectator, words, words_in, words_near }
+import ./helpers/spectator { Memory, Spectator, words_in, words_near }
 import ./rules/samples { taught, with_cuts, with_thirds }
 
 with test_tabs
 with Audience, Memory = Spectator()
-
-test "the placard shows the opening handful, then each move as it's called, and never the count" {
-  set_time_limit(5m)
-  tab = start_game()
-  for _ in 0..4 {
-    wait(250ms)
-    opening = words()
-    seen = watch_closely(tab, 250, so_far => {
-      move = so_far.moves[so_far.moves.size - 1]
-      expect words() == [sign_of(move), move]
-    })
-
-    expect opening == ["{seen.counts[0]}", "strands"]
-    expect words() == ["?", "strands"]
-    guess_and_skip(tab, 1000)
-    tab.click("Next bowl")
-  }
-}
 
 // What's written under each of a graph's columns, from left to right.
 fn column_labels(tab: BrowserTab, columns: Size) -> List<Text> {
@@ -183,6 +168,101 @@ test "on a phone, a low guess's figure doesn't break the noodles' line" {
   }
 
   expect broken == []
+}
+
+test "the graph has the count and the gut after each move, on either scale" {
+  set_time_limit(3m)
+  tab = start_game()
+  counts = play_bowl(tab, 100).counts
+  expect counts == [3, 6, 12, 24, 48, 96, 192]
+  expect tab.texts(css(".miss"))
+    == ["That's 1.9× too low, for 52 points. It's as if each ×2 felt like ×1.79."]
+  tab.resize(800, 1000)
+  wait(2s)
+
+  // The gut's line covers the count's until they've had a few moves in which to part.
+  felt = [3, 5, 10, 17, 31, 56, 100]
+  for column in 3..7 {
+    expect is_gold(graph_color(tab, column, 7, F64(counts[column]) / 200.0))
+    expect is_teal(graph_color(tab, column, 7, F64(felt[column]) / 200.0))
+  }
+
+  tab.click("Log scale")
+  wait(500ms)
+  for column in 1..7 {
+    expect is_gold(graph_color(tab, column, 7, F64(counts[column]).log10() / 3.0))
+    expect is_teal(graph_color(tab, column, 7, F64(felt[column]).log10() / 3.0))
+  }
+}
+
+test "a lesson's graph passes through each guess, with a larger dot that hides nothing" {
+  set_time_limit(3m)
+  tab = start_lesson()
+  counts = play_lesson_bowl(tab, [100, 20]).counts
+  tab.resize(800, 1000)
+  felt = [3, 6, 12, 25, 50, 100, 20]
+  for is_logarithmic in [false, true] {
+    wait(2s)
+    for column in 0..7 {
+      [truth, gut] = [counts[column], felt[column]].map(count => {
+        height = if is_logarithmic { F64(count).log10() / 3.0 } else { F64(count) / 200.0 }
+        graph_point(tab, column, 7, height)
+      }) else panic("there are two")
+
+      expect is_teal(color_at(tab, gut))
+      expect is_teal(color_at(tab, gut.minus(at(0.0, 7.0)))) == (column >= 5)
+
+      // The guess of 100 is nearly on top of the count of 96, whose dot still shows.
+      if column >= 5 { expect is_gold(color_at(tab, truth.plus(at(0.0, 3.5)))) }
+    }
+
+    tab.click("Log scale")
+  }
+}
+
+// What's wrong with the labels below a bowl's graph.
+fn faults_in_row(tab: BrowserTab, moves: [Text]) -> List<Text> {
+  wait(250ms)
+  (start, first) =
+    (graph_point(tab, 0, moves.size + 1, 0.0), graph_point(tab, 1, moves.size + 1, 0.0))
+  spacing = first.x - start.x
+  row = Memory.labels().filter(label => label.place.y > start.y + 1.0)
+  var faults = List<Text>(), columns: List<Text> = List.filled(moves.size + 1, "")
+  for i, label in row {
+    column = (label.place.x - start.x) / spacing
+    if not column.is_near(column.round(), 0.05) { faults.push("{label.text} is between moves") }
+    columns[column.round().to_int_clamped()] = label.text
+    if i == 0 { continue }
+    before = row[i - 1]
+    gap = label.area.corner.x - before.area.corner.x - before.area.width
+    if label.place.y != before.place.y { faults.push("{label.text} is out of line") }
+    if gap < 4.0 { faults.push("{label.text} is crowded") }
+  }
+
+  // In the smallest type, 20 pixels is room for a sign and a gap.
+  are_signs = columns[1..] == moves.map(move => "{sign_of(move)}")
+    or columns[1..] == moves.map(move => "{move} {sign_of(move)}")
+  numbers = List.filled_by(moves.size, i => if i % 5 == 4 { "{i + 1}" } else { "" })
+  if not are_signs and (spacing >= 20.0 or columns[1..] != numbers) {
+    faults.push("the row reads {columns.join("|")}")
+  }
+
+  faults
+}
+
+test "a graph's moves are labeled in one clear row, however many there are" {
+  set_time_limit(10m)
+  tab = start_game()
+  var faults = List<Text>(), sizes = List<Int>()
+  for round, guessed in [10_000, 10_000, 32, 1000, 10_000, 1000, 70_000] {
+    if round > 0 { tab.click("Next bowl") }
+    moves = play_bowl(tab, guessed).moves
+    sizes.push(moves.size)
+    faults.append(on_each_screen(tab, () => faults_in_row(tab, moves)))
+  }
+
+  expect sizes == [6, 7, 13, 7, 26, 30, 29]
+  expect faults == []
 }
 
 test "the bill's graph has each bowl's own count and guess" {

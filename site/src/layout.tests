@@ -3,9 +3,7 @@ import test_tabs { BoundingBox, BrowserTab, becomes_true, css, open_tab, wait }
 import ./art/geometry { Area, at, is_on_canvas }
 import ./art/ink { gold, teal }
 import ./audience { Audience, Stroke }
-import ./helpers/expected { sign_of }
-import ./helpers/measuring { is_in_sight, screens }
-import ./helpers/pixels { graph_point }
+import ./helpers/measuring { is_in_sight, on_each_screen, screens }
 import ./helpers/player {
   answer, go_on, guess, guess_and_skip, just_under, play_bowl, rounded_up, slide_to, start_game,
   start_lesson, watch, watch_lesson,
@@ -13,18 +11,6 @@ import ./helpers/player {
 import ./helpers/spectator { Memory, Spectator, touches, words_in, words_under }
 
 with test_tabs
-
-// What `find` finds on each screen. It leaves the window small, as that's quick to draw.
-fn on_each_screen(tab: BrowserTab, find: fn() -> List<Text>) -> List<Text> {
-  var found = List<Text>()
-  for (width, height) in screens {
-    tab.resize(width, height)
-    found.append(find().map(fault => "{fault} at {width}×{height}"))
-  }
-
-  tab.resize(390, 700)
-  found
-}
 
 // What's inside the padding of the dialog, which may scroll, or else of the panel below the
 // picture.
@@ -225,52 +211,6 @@ test "a bowl's graph has both its figures, and hides nothing, however far out th
   expect hidden == []
 }
 
-// What's wrong with the labels below a bowl's graph.
-fn faults_in_row(tab: BrowserTab, moves: [Text]) -> List<Text> {
-  wait(250ms)
-  (start, first) =
-    (graph_point(tab, 0, moves.size + 1, 0.0), graph_point(tab, 1, moves.size + 1, 0.0))
-  spacing = first.x - start.x
-  row = Memory.labels().filter(label => label.place.y > start.y + 1.0)
-  var faults = List<Text>(), columns: List<Text> = List.filled(moves.size + 1, "")
-  for i, label in row {
-    column = (label.place.x - start.x) / spacing
-    if not column.is_near(column.round(), 0.05) { faults.push("{label.text} is between moves") }
-    columns[column.round().to_int_clamped()] = label.text
-    if i == 0 { continue }
-    before = row[i - 1]
-    gap = label.area.corner.x - before.area.corner.x - before.area.width
-    if label.place.y != before.place.y { faults.push("{label.text} is out of line") }
-    if gap < 4.0 { faults.push("{label.text} is crowded") }
-  }
-
-  // In the smallest type, 20 pixels is room for a sign and a gap.
-  are_signs = columns[1..] == moves.map(move => "{sign_of(move)}")
-    or columns[1..] == moves.map(move => "{move} {sign_of(move)}")
-  numbers = List.filled_by(moves.size, i => if i % 5 == 4 { "{i + 1}" } else { "" })
-  if not are_signs and (spacing >= 20.0 or columns[1..] != numbers) {
-    faults.push("the row reads {columns.join("|")}")
-  }
-
-  faults
-}
-
-test "a graph's moves are labeled in one clear row, however many there are"
-    with Audience, Memory = Spectator() {
-  set_time_limit(10m)
-  tab = start_game()
-  var faults = List<Text>(), sizes = List<Int>()
-  for round, guessed in [10_000, 10_000, 32, 1000, 10_000, 1000, 70_000] {
-    if round > 0 { tab.click("Next bowl") }
-    moves = play_bowl(tab, guessed).moves
-    sizes.push(moves.size)
-    faults.append(on_each_screen(tab, () => faults_in_row(tab, moves)))
-  }
-
-  expect sizes == [6, 7, 13, 7, 26, 30, 29]
-  expect faults == []
-}
-
 test "the words and buttons fit at every point in a lesson, even with the longest guesses" {
   set_time_limit(10m)
   tab = start_lesson()
@@ -395,4 +335,16 @@ test "after a reload, the way back fits and is in sight, and so is what it leads
 
   tab.reload()
   expect tab.is_visible("Back to bowl 7") and hidden + misfits(tab) == []
+}
+
+test "on a phone that's held sideways, each routine starts with the whole cook in sight" {
+  set_time_limit(3m)
+  tab = start_game()
+  tab.resize(844, 390)
+  _ = play_bowl(tab, 10)
+  tab.scroll_by(css("canvas"), 0.0, 400.0)
+  expect tab.bounding_box(css("canvas")).y < 0.0
+  tab.click("Next bowl")
+  wait(1s)
+  expect tab.bounding_box(css("canvas")).y >= 0.0
 }

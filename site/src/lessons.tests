@@ -1,11 +1,8 @@
-// A lesson's stops, points, review and bill.
+// A lesson's stops, and what it scores.
 import test_tabs { css, wait }
-import ./art/geometry { at }
 import ./audience { Audience }
-import ./helpers/pixels { color_at, graph_point, is_gold, is_teal }
 import ./helpers/player {
-  Seen, all_or_nothing, go_on, guess_and_skip, open_small_tab, play_lesson_bowl, start_lesson,
-  watch, watch_lesson,
+  Seen, all_or_nothing, go_on, guess_and_skip, open_small_tab, start_lesson, watch, watch_lesson,
 }
 import ./helpers/spectator { Memory, Spectator, words }
 import ./rules/scale { stops }
@@ -151,29 +148,4 @@ test "clicking and typing at random breaks nothing in a lesson" {
   _ = watch(tab)
   tab.run_random_steps(40)
   expect tab.is_visible("Sound")
-}
-
-test "a lesson's graph passes through each guess, with a larger dot that hides nothing" {
-  set_time_limit(3m)
-  tab = start_lesson()
-  counts = play_lesson_bowl(tab, [100, 20]).counts
-  tab.resize(800, 1000)
-  felt = [3, 6, 12, 25, 50, 100, 20]
-  for is_logarithmic in [false, true] {
-    wait(2s)
-    for column in 0..7 {
-      [truth, gut] = [counts[column], felt[column]].map(count => {
-        height = if is_logarithmic { F64(count).log10() / 3.0 } else { F64(count) / 200.0 }
-        graph_point(tab, column, 7, height)
-      }) else panic("there are two")
-
-      expect is_teal(color_at(tab, gut))
-      expect is_teal(color_at(tab, gut.minus(at(0.0, 7.0)))) == (column >= 5)
-
-      // The guess of 100 is nearly on top of the count of 96, whose dot still shows.
-      if column >= 5 { expect is_gold(color_at(tab, truth.plus(at(0.0, 3.5)))) }
-    }
-
-    tab.click("Log scale")
-  }
 }

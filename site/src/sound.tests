@@ -1,4 +1,4 @@
-import test_tabs { css }
+import test_tabs { css, open_tab }
 import ./audience { Audience }
 import ./helpers/player { guess_and_skip, play_bowl, start_game, watch_closely }
 import ./helpers/reloading { at_question }
@@ -42,4 +42,12 @@ test "a review plays more of its chord for more points" {
   tab = at_question(with_cuts(5))
   guess_and_skip(tab, guessed)
   expect tab.texts(css(".score")) == [score] and new_notes() == chord
+}
+
+test "the sound stays off after a reload" {
+  tab = open_tab("/")
+  expect tab.attribute("Sound", "aria-pressed") == "true"
+  tab.click("Sound")
+  tab.reload()
+  expect tab.attribute("Sound", "aria-pressed") == "false"
 }

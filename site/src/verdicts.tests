@@ -1,49 +1,9 @@
-// What the reviews and the bill tell a player about how they played.
-import test_tabs { BrowserTab, css }
-import ./helpers/expected { expected_trouble, lesson_trouble }
-import ./helpers/measuring { screens }
-import ./helpers/player {
-  Seen, go_on, guess_and_skip, play_bowl, play_lesson_bowl, rounded_up, start_game, start_lesson,
-  watch, watch_lesson,
-}
+// What the reviews tell a player about how they played, and the specials that follow.
+import test_tabs { css }
+import ./helpers/expected { every_move, expected_trouble }
+import ./helpers/player { Seen, aim, play_bowl, play_lesson_bowl, start_game, start_lesson }
 
 with test_tabs
-
-const every_move = ["Fold", "Cut", "Thirds", "Toss", "Join"]
-
-// Plays a bowl as far as its review, and guesses about `factor` times its count.
-fn aim(tab: BrowserTab, factor: F64) -> (Seen, Int) {
-  seen = watch(tab)
-  guessed = rounded_up((F64(seen.count()) * factor).to_int_clamped())
-  guess_and_skip(tab, guessed)
-  (seen, guessed)
-}
-
-test "the bill lists the moves by their trouble, and a larger one has a longer bar" {
-  set_time_limit(5m)
-  tab = start_game()
-  var bowls = List<(Seen, Int)>()
-  for factor in [50_000.0, 1.0, 0.25, 1.0, 1.0, 1.0, 1.0] {
-    bowls.push(aim(tab, factor))
-    go_on(tab, bowls.size)
-  }
-
-  moves =
-    ["Fold", "Cut", "Thirds", "Toss", "Join"].sorted_by(move => -expected_trouble(bowls, move))
-  troubles = moves.map(move => expected_trouble(bowls, move))
-  expect tab.texts(css(".troubles h3")) == ["Average miss on bowls with each move"]
-  expect tab.texts(css(".troubles li"))
-    == List.filled_by(4, i => "{moves[i]} {troubles[i].to_fixed(1)}× off") + ["Thirds spot on"]
-
-  for (width, height) in screens {
-    tab.resize(width, height)
-    bars = tab.bounding_boxes(css(".bar")).map(bar => bar.width)
-    expect bars[0] > 50.0
-    for i, bar in bars {
-      expect bar.is_near(bars[0] * troubles[i].ln() / troubles[0].ln(), 0.1)
-    }
-  }
-}
 
 test "after a perfect bowl, the slips that bring the next special are put down to earlier ones" {
   set_time_limit(5m)
@@ -120,19 +80,19 @@ test "a lesson's reviews name the worst stretch, and its special comes from the 
   expect tab.is_visible("Bowl 4 of 7, with extra joins")
 }
 
-test "a lesson's bill lists the moves by the misses on their stretches" {
-  set_time_limit(5m)
-  tab = start_lesson()
-  var bowls = List<(Seen, Int)>()
-  for round in 1..=7 {
-    seen = watch_lesson(tab, so_far => rounded_up(so_far.count() * (1 + so_far.moves.size % 3)))
-    guessed = rounded_up(seen.count() / round)
-    guess_and_skip(tab, guessed)
-    bowls.push((seen, guessed))
-    go_on(tab, round)
+test "a wild miss on the bowl with thirds brings more thirds" {
+  set_time_limit(3m)
+  tab = start_game()
+  for guessed in [100, 10_000_000] {
+    _ = play_bowl(tab, guessed)
+    expect tab.count(css(".coming")) == 0
+    tab.click("Next bowl")
   }
 
-  moves = every_move.sorted_by(move => -lesson_trouble(bowls, move))
-  expect tab.texts(css(".troubles li"))
-    == moves.map(move => "{move} {lesson_trouble(bowls, move).to_fixed(1)}× off")
+  _ = play_bowl(tab, 1000)
+  expect tab.has_text(css(".coming"), "slipped on folds in thirds")
+  tab.click("Next bowl")
+  expect tab.is_visible("Bowl 4 of 7, with extra folds in thirds")
+  moves = play_bowl(tab, 10).moves
+  expect moves.count(move => move == "Thirds") * 3 > moves.size
 }

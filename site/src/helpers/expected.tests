@@ -1,6 +1,8 @@
 // What the page ought to show, worked out apart from the game's own code.
 import ./player { Seen }
 
+pub const every_move = ["Fold", "Cut", "Thirds", "Toss", "Join"]
+
 pub table sign_of(move: Str) -> Str {
   "Fold" or "Cut" => "×2"
   "Thirds"        => "×3"

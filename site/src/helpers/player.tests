@@ -158,3 +158,11 @@ pub fn play_to_review(tab: BrowserTab, bowl: Int) {
     _ = play_bowl(tab, 1000)
   }
 }
+
+// Plays a bowl as far as its review, and guesses about `factor` times its count.
+pub fn aim(tab: BrowserTab, factor: F64) -> (Seen, Int) {
+  seen = watch(tab)
+  guessed = rounded_up((F64(seen.count()) * factor).to_int_clamped())
+  guess_and_skip(tab, guessed)
+  (seen, guessed)
+}
