@@ -6,8 +6,8 @@ import ./art/ink { dough, gold, teal }
 import ./art/sheaves
 import ./audience { Audience }
 import ./helpers/measuring { screens }
-import ./helpers/pixels { color_at, is_gold, is_teal }
-import ./helpers/player { guess, start_game, watch }
+import ./helpers/pixels { color_at, is_gold, is_teal, unreadable_words }
+import ./helpers/player { go_on, guess, just_under, make_small, start_game, watch }
 import ./helpers/reloading { at_question }
 import ./helpers/spectator { Memory, Spectator, words, words_in }
 import ./rules/bowl { Bowl }
@@ -73,6 +73,24 @@ test "on every screen, a close-up's labels are whole and add up to the count" {
 
   tab = finish_count(making(count))
   for (width, height) in screens { expect read_labels(tab, width, height).sum() == count }
+}
+
+test "on the smallest phone, nothing covers a word on any of a game's finished close-ups" {
+  set_time_limit(10m)
+  tab = start_game()
+  for round in 1..=7 {
+    truth = watch(tab).count()
+
+    // The key has a second line only if the guess is too low.
+    guess(tab, if round is 2 | 3 { 10_000_000 } else { just_under(truth) })
+    expect becomes_true(15s, () => tab.texts(css(".figure")) == [truth.with_commas()])
+    tab.resize(320, 568)
+    wait(750ms)
+    expect unreadable_words(tab) == []
+    wait(2500ms)
+    make_small(tab)
+    go_on(tab, round)
+  }
 }
 
 test "the close-up labels its sheaves with sizes that add up to the count" {

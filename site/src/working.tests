@@ -1,7 +1,9 @@
 // "Move by move", which the code calls the working: what it lists, and what can be seen of it.
 import test_tabs { BoundingBox, BrowserTab, css }
-import ./helpers/measuring { screens }
-import ./helpers/player { guess_and_skip, play_bowl, play_lesson_bowl, start_game, start_lesson }
+import ./helpers/measuring { is_in_sight, misfits, screens }
+import ./helpers/player {
+  go_on, guess_and_skip, play_bowl, play_lesson_bowl, start_game, start_lesson, watch_lesson,
+}
 import ./helpers/reloading { at_question }
 import ./rules/bowl { Answer, Bowl }
 import ./rules/samples { taught, with_a_slow_start, with_cuts, with_nine_millions }
@@ -134,4 +136,19 @@ test "the working shows every digit of a count over 100,000" {
   tab.resize(1280, 800)
   tab.click("Move by move")
   expect not tab.overflows_horizontally(css("td, td *"))
+}
+
+test "the working fits every screen in each bowl of a game or a lesson, with the longest guesses" {
+  set_time_limit(10m)
+  tab = start_game(button: each("Start cooking", "Take a lesson"))
+  for round in 1..=7 {
+    _ = watch_lesson(tab, _ => 10_000_000)
+    guess_and_skip(tab, 10_000_000)
+    tab.click("Move by move")
+    expect misfits(tab) == []
+    tab.resize(320, 568)
+    expect is_in_sight(tab, "Close", 568) and is_in_sight(tab, css("dialog h2"), 568)
+    tab.click("Close")
+    go_on(tab, round)
+  }
 }

@@ -1,6 +1,7 @@
 // Helpers that read the canvas.
-import test_tabs { BoundingBox, BrowserTab, TestColor, css }
-import ../art/geometry { Point, at }
+import test_tabs { BoundingBox, BrowserTab, TestColor, css, wait }
+import ../art/geometry { Area, Point, at, is_on_canvas }
+import ./spectator { Memory, words_under }
 
 pub fn is_dough(color: TestColor) -> Bool { color.r > 200 and color.g > 190 }
 
@@ -42,4 +43,29 @@ pub fn Stall.has_noodles(self, x: F64, top: F64, bottom: F64) -> Bool {
   start = @point(x, top)
   pixels = 1 + (@point(x, bottom).y - start.y).to_int_clamped()
   List.filled_by(pixels, down => color_at(@tab, start.plus(at(0.0, F64(down))))).any(is_dough)
+}
+
+// Where the "Log scale" switch lies on the canvas, if it's showing.
+pub fn switch_area(tab: BrowserTab) -> Area? {
+  if tab.count(css("#stage label")) == 0 { return none }
+  (canvas, switch) = (tab.bounding_box(css("canvas")), tab.bounding_box(css("#stage label")))
+  corner = at(switch.x - canvas.x, switch.y - canvas.y)
+  Area { corner, width: switch.width, height: switch.height }
+}
+
+// The words in the next picture that are under anything, or run off the canvas.
+pub fn unreadable_words(tab: BrowserTab) -> List<Text> {
+  Memory.set_following(true)
+  wait(250ms)
+  Memory.set_following(false)
+  if Memory.strokes().is_empty() { panic("every picture has lines or dots") }
+  canvas = tab.bounding_box(css("canvas"))
+  var words = Memory.covered_words()
+  for label in Memory.labels() {
+    if not is_on_canvas(label.area, canvas.width, canvas.height) { words.push(label.text) }
+  }
+
+  if switch_area(tab) is some(switch) { words.append(words_under(Memory.labels(), switch)) }
+
+  words
 }
