@@ -1,11 +1,12 @@
 // Playing with the storage full, and the warning that a game isn't being kept.
 import random
 import test_tabs { BrowserTab, css, wait }
-import ./helpers/measuring { is_in_sight, screens }
+import ./helpers/measuring { screens }
 import ./helpers/player {
-  guess, guess_and_skip, open_small_tab, play_to_review, slide_to, start_game, watch, watch_closely,
+  guess_and_skip, open_small_tab, play_to_review, slide_to, start_game, watch, watch_closely,
 }
 import ./helpers/reloading { has_plain_welcome, offers, resume }
+import ./helpers/sights { out_of_sight, play_in_sight }
 import ./rules/game { kept_at }
 import ./rules/samples { with_cuts, with_thirds }
 
@@ -88,40 +89,24 @@ test "the warning is in sight, and so is all that would be without it, whatever 
   tab = start_game()
   tab.set_storage_full(true)
   wait(2500ms)
-  var hidden = List<Text>()
-  for (width, height) in screens {
-    tab.resize(width, height)
+  line = css("#stage p")
+  for screen in screens {
+    tab.resize(screen.0, screen.1)
     tab.reload()
     tab.click("Start cooking")
-    for step in 0..4 {
-      sights: List<Text> = match step {
-        0 if height > 480 => [css("canvas"), css(".figure")]
-        0 => [css("canvas")]
-        1 => {
-          _ = watch(tab)
-          ["Your guess", css("#question"), css(".figure")]
-        }
-        2 => {
-          guess(tab, 1000)
-          [css("canvas"), css(".figure")]
-        }
-        else => {
-          tab.click("Skip")
-          [css("canvas"), css("h2")]
-        }
+    _ = play_in_sight(tab, screen, scene => {
+      if scene is :opening | :question { wait(750ms) }
+      expect out_of_sight(tab, screen, [line]) == []
+
+      // A short window has no room for the cook's call as well.
+      if scene == :opening and screen.1 > 480 {
+        expect out_of_sight(tab, screen, [css(".figure")]) == []
       }
 
-      wait(750ms)
-      for sight in sights + [css("#stage p")] {
-        if not is_in_sight(tab, sight, height) { hidden.push("{sight} at {width}×{height}") }
-      }
-
-      words = tab.bounding_box(css("#stage p"))
+      words = tab.bounding_box(line)
       expect not tab.bounding_boxes(css("header, canvas, .dock")).any(box => box.overlaps(words))
-    }
+    })
   }
-
-  expect hidden == []
 }
 
 test "with the storage full, a game can be played to its bill" {

@@ -29,7 +29,7 @@ fn shows_whole(
 }
 
 // What the dialog has to open with, and doesn't.
-fn out_of_sight(tab: BrowserTab, window: (Int, Int)) -> List<Text> {
+fn missing_parts(tab: BrowserTab, window: (Int, Int)) -> List<Text> {
   var hidden = List<Text>()
   if not shows_whole(tab, css("dialog h2"), window) { hidden.push("the title") }
   for heading in ["Move", "In hand", "On tray", "Your gut"] {
@@ -60,7 +60,7 @@ test "on a sideways phone, the working opens with its headings, and the rest can
   for window in [(667, 331), (844, 340)] {
     tab.resize(window.0, window.1)
     tab.click("Move by move")
-    expect out_of_sight(tab, window) == []
+    expect missing_parts(tab, window) == []
 
     tab.scroll_by(css(":has(> table)"), 0.0, 2000.0)
     last_count = css("tbody tr:last-child > :nth-child(2)", text: count)
@@ -82,7 +82,7 @@ test "the working opens with its headings and Close on every screen, however lon
   for (width, height) in screens {
     tab.resize(width, height)
     tab.click("Move by move")
-    hidden.append(out_of_sight(tab, (width, height)).map(part => "{part} at {width}×{height}"))
+    hidden.append(missing_parts(tab, (width, height)).map(part => "{part} at {width}×{height}"))
     tab.click("Close")
   }
 
