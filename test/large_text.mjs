@@ -16,13 +16,13 @@ const longest = routine(5, "fold thirds thirds thirds thirds thirds thirds third
 const game = bowl(longest, 10_000_000);
 const lesson = bowl(longest, 5, () => 10_000_000);
 
-async function goBack(tab, bowl) {
+async function resume(tab, bowl) {
   await tab.shows(`Back to bowl ${bowl}`);
   await tab.click(`Back to bowl ${bowl}`);
 }
 
 async function seeBill(tab) {
-  await goBack(tab, 7);
+  await resume(tab, 7);
   await tab.click("See the bill");
   await tab.shows("Play again");
 }
@@ -35,24 +35,24 @@ const scenes = {
   "a routine that isn't saved": [kept(game, 6, "watching", { special: "thirds" }), async tab => {
     await tab.pauseAt("Back to bowl");
     await tab.run(() => { Storage.prototype.setItem = () => { throw new DOMException("Full"); }; });
-    await goBack(tab, 7);
+    await resume(tab, 7);
     await tab.shows("This game isn't saved.");
   }],
   "a stop": [kept(lesson, 6, "stopped", { answers: lesson.answers.slice(0, 2) }), async tab => {
-    await goBack(tab, 7);
+    await resume(tab, 7);
     await tab.slideTo(900_000);
   }],
   "the final question": [kept(game, 6, "guessing"), async tab => {
-    await goBack(tab, 7);
+    await resume(tab, 7);
     await tab.slideTo(10_000_000);
   }],
   "a count": [kept(game, 6, { counting: 10_000_000 }), async tab => {
-    await Promise.all([tab.pauseAt("9,447,840"), goBack(tab, 7)]);
+    await Promise.all([tab.pauseAt("9,447,840"), resume(tab, 7)]);
   }],
-  "a review": [kept(game, 6, "reviewing"), tab => goBack(tab, 7)],
-  "a lesson's review": [kept(lesson, 5, "reviewing"), tab => goBack(tab, 6)],
+  "a review": [kept(game, 6, "reviewing"), tab => resume(tab, 7)],
+  "a lesson's review": [kept(lesson, 5, "reviewing"), tab => resume(tab, 6)],
   "a lesson's working": [kept(lesson, 5, "reviewing"), async tab => {
-    await goBack(tab, 6);
+    await resume(tab, 6);
     await tab.run(() => document.querySelector(".buttons button").click());
     await tab.shows("Your gut");
   }],

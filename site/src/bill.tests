@@ -6,7 +6,7 @@ import ./helpers/pixels { graph_color, is_gold, is_teal }
 import ./helpers/player {
   Seen, aim, go_on, guess_and_skip, play_bowl, rounded_up, start_game, start_lesson, watch_lesson,
 }
-import ./helpers/reloading { resume }
+import ./helpers/reloading { open_kept }
 import ./rules/game { kept_at }
 import ./rules/routine { Strands }
 import ./rules/samples { with_a_toss }
@@ -16,7 +16,7 @@ with test_tabs
 // Opens a tab at the bill for seven bowls of 200, which have folds, a toss and a join.
 fn bill_for(first_guess: Strands, later_guess: Strands) -> BrowserTab {
   earlier = [with_a_toss(first_guess)] + List.filled(5, with_a_toss(later_guess))
-  tab = resume(kept_at(:guessing, earlier, with_a_toss(later_guess)), 7)
+  tab = open_kept(kept_at(:guessing, earlier, with_a_toss(later_guess)), 7)
   guess_and_skip(tab, later_guess)
   tab.click("See the bill")
   tab

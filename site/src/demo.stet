@@ -2,8 +2,8 @@
 import ./rules/routine { scripted }
 import ./rules/timing { Timeline }
 
-pub const lesson = scripted(2, [:fold, :cut, :toss, :thirds, :join])
+pub const showcase = scripted(2, [:fold, :cut, :toss, :thirds, :join])
 
-const timeline = Timeline { opening: 900, steps: lesson.moves.size, step_time: 1700, pause: 1600 }
+const timeline = Timeline { opening: 900, steps: showcase.moves.size, step_time: 1700, pause: 1600 }
 
 pub fn cue(elapsed: Int) -> timing.Cue { timeline.cue(elapsed % timeline.length()) }

@@ -115,7 +115,7 @@ test "on a small phone, the key doesn't cover a guess at the top of the graph" {
   expect tops_of_digits.any(is_teal)
 }
 
-// The moves whose stretch of a line has a dark spot. `heights` go from 0 to 1.
+// The moves whose part of a line has a dark spot. `heights` go from 0 to 1.
 fn breaks(tab: BrowserTab, heights: [F64]) -> List<Int> {
   dots = List.filled_by(heights.size, i => graph_point(tab, i, heights.size, heights[i]))
   List.filled_by(dots.size - 1, i => i + 1).filter(move => {

@@ -4,7 +4,7 @@ import ./helpers/player {
   guess_and_skip, make_small, open_small_tab, play_bowl, play_to_review, start_game, watch_lesson,
 }
 import ./helpers/reloading {
-  has_plain_welcome, is_a_lessons_review, offers, reload_and_go_back, resume,
+  has_plain_welcome, is_a_lessons_review, offers, open_kept, reload_and_resume,
 }
 import ./rules/game { kept_at }
 import ./rules/samples { with_a_slow_start, with_cuts }
@@ -17,7 +17,7 @@ fn open_again(tab: BrowserTab) { tab.visit("/?again") }
 // Six bowls have earned 210 points, and the seventh makes 1,152.
 fn at_last_question() -> BrowserTab {
   earlier = [192, 192, 20, 100_000, 100_000, 100_000].map(guess => with_cuts(guess))
-  resume(kept_at(:guessing, earlier, with_a_slow_start(5)), 7)
+  open_kept(kept_at(:guessing, earlier, with_a_slow_start(5)), 7)
 }
 
 test "Back offers the tab's latest game, whatever the page showed when it was left" {
@@ -45,7 +45,7 @@ test "Back offers the tab's latest game, whatever the page showed when it was le
   expect offers(tab, 3)
   tab.click("Back to bowl 3")
   expect tab.screen() == "at /\n{review}"
-  reload_and_go_back(tab, 3)
+  reload_and_resume(tab, 3)
   expect tab.screen() == "at /\n{review}"
 }
 

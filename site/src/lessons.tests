@@ -5,7 +5,7 @@ import ./helpers/player {
   Seen, all_or_nothing, go_on, guess_and_skip, open_small_tab, start_lesson, watch, watch_lesson,
 }
 import ./helpers/spectator { Memory, Spectator, words }
-import ./rules/scale { stops }
+import ./rules/scale
 
 with test_tabs
 
@@ -101,7 +101,7 @@ test "a lesson stops where it should, gives nothing away, and scores only its fi
       expect tab.texts(css(".score")) == ["{score} points"]
 
       // Each answer differs from the last, so that the reminder has to keep up.
-      stops[5 + 4 * so_far.moves.size + round]
+      scale.guesses[5 + 4 * so_far.moves.size + round]
     })
 
     fifths = List.filled_by((seen.moves.size - 1) / 5, i => 5 * (i + 1))

@@ -1,4 +1,4 @@
-// Going back to a game after the page is reloaded.
+// Resuming a game after the page is reloaded.
 import test_tabs { BrowserTab, becomes_true, css, wait }
 import ./audience { Audience }
 import ./helpers/player {
@@ -6,7 +6,7 @@ import ./helpers/player {
   play_to_review, slide_to, start_game, start_lesson, watch, watch_lesson,
 }
 import ./helpers/reloading {
-  has_plain_welcome, is_a_lessons_review, offers, reload_and_go_back, resume,
+  has_plain_welcome, is_a_lessons_review, offers, open_kept, reload_and_resume,
 }
 import ./helpers/spectator { Memory, Spectator }
 import ./rules/bowl { Bowl }
@@ -18,14 +18,14 @@ with test_tabs
 // Opens a tab at the start of a third bowl that makes 200, after these two.
 fn after_two_bowls(first: Bowl, second: Bowl) -> BrowserTab {
   third = Bowl { ..with_a_toss(5), is_lesson: first.is_lesson }
-  resume(kept_at(:watching, [first, second], third), 3)
+  open_kept(kept_at(:watching, [first, second], third), 3)
 }
 
 test "a game comes back at its review, with its points and the special that it has earned" {
   set_time_limit(3m)
   tab = after_two_bowls(with_cuts(100), with_thirds(300))
   _ = play_bowl(tab, 25)
-  reload_and_go_back(tab, 3)
+  reload_and_resume(tab, 3)
   expect tab.texts(css(".bowls .served, .score")) == ["52", "100", "12", "164 points"]
   expect tab.texts(css("h2, .coming")) == [
     "200 noodles. You guessed 25.",
@@ -67,7 +67,7 @@ test "a kept game waits through more reloads, and nothing of it shows until it's
   tab.reload()
   wait(1m)
   expect tab.count(css(".progress, #stage label")) == 0
-  reload_and_go_back(tab, 2)
+  reload_and_resume(tab, 2)
   expect tab.screen() == review
 }
 
@@ -81,7 +81,7 @@ test "Log scale lasts from bowl to bowl, but a reload turns it off and closes th
   expect tab.is_checked("Log scale")
   tab.click("Move by move")
   expect tab.count(css("dialog")) == 1
-  reload_and_go_back(tab, 2)
+  reload_and_resume(tab, 2)
   expect not tab.is_checked("Log scale") and tab.count(css("dialog")) == 0
 }
 
@@ -90,7 +90,7 @@ fn play_for_400(tab: BrowserTab, is_reloaded: Bool) -> List<Text> {
   var shown = List<Text>()
   for round in 1..=7 {
     guess_and_skip(tab, all_or_nothing(watch(tab).count(), round % 2 == 1))
-    if is_reloaded { reload_and_go_back(tab, round) }
+    if is_reloaded { reload_and_resume(tab, round) }
     wait(750ms)
     shown.push(tab.screen())
     go_on(tab, round)
@@ -112,13 +112,13 @@ test "a game that's reloaded at every review has the same routines, bill and bes
   // The same game is played again from its opening, with no further reload.
   tab.store(:local, "best-score", "300")
   tab.store(:session, "game", opening)
-  reload_and_go_back(tab, 1)
+  reload_and_resume(tab, 1)
   expect play_for_400(tab, false) == shown
 
   // The game that's begun from a bill is kept in its turn.
   wait(750ms)
   tab.click("Play again")
-  reload_and_go_back(tab, 1)
+  reload_and_resume(tab, 1)
   expect tab.texts(css(".score")) == ["0 points"]
 }
 
@@ -132,13 +132,13 @@ test "beginning afresh puts an end to the game that was kept" {
   expect tab.texts(css(".score, .course")) == ["0 points", "Bowl 1 of 7"]
   _ = watch_lesson(tab, _ => 100)
   guess_and_skip(tab, 10_000_000)
-  reload_and_go_back(tab, 1)
+  reload_and_resume(tab, 1)
   expect is_a_lessons_review(tab)
 
   // The lesson is gone at once, before the new game has a bowl.
   tab.reload()
   tab.click("Start cooking")
-  reload_and_go_back(tab, 1)
+  reload_and_resume(tab, 1)
   expect tab.texts(css(".bowls .served, .course")) == ["Bowl 1 of 7"]
   _ = play_bowl(tab, 10_000_000)
   expect not is_a_lessons_review(tab)
@@ -206,22 +206,22 @@ test "a reload gives no second look at a routine, and no second guess" {
   tab = start_lesson()
   _ = watch(tab)
   slide_to(tab, 1000)
-  reload_and_go_back(tab, 1)
+  reload_and_resume(tab, 1)
   expect tab.texts(css("h2, .figure")) == ["How many so far?", "?"]
   expect tab.is_focused("Your guess") and tab.is_disabled("Carry on")
 
   answer(tab, 90)
-  reload_and_go_back(tab, 1)
+  reload_and_resume(tab, 1)
   expect tab.texts(css(".figure")) == ["Carrying on…"]
 
   wait(3s)
-  reload_and_go_back(tab, 1)
+  reload_and_resume(tab, 1)
   expect tab.texts(css("h2, .reminder")) == ["How many noodles now?", "Last time you said 90."]
 
   // The player has seen the whole count, but it hasn't been scored yet.
   guess(tab, 100)
   expect becomes_true(9s, () => tab.texts(css(".figure")) == ["192"])
-  reload_and_go_back(tab, 1)
+  reload_and_resume(tab, 1)
   expect tab.is_visible("You guessed 100") and tab.texts(css(".score")) == ["0 points"]
   expect becomes_true(12s, () => tab.is_visible("Next bowl"))
   expect tab.texts(css(".bowls .served, .score")) == ["52", "52 points"]
@@ -230,7 +230,7 @@ test "a reload gives no second look at a routine, and no second guess" {
   // The bowl that's been reached is the one that has begun.
   wait(750ms)
   tab.click("Next bowl")
-  reload_and_go_back(tab, 2)
+  reload_and_resume(tab, 2)
   expect tab.texts(css(".score, .course")) == ["52 points", "Bowl 2 of 7"]
 }
 

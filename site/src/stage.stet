@@ -61,7 +61,7 @@ fn draw(pen: Pen, frame: Frame, time: F64) {
   game = session.current
   still: Cue = :pause(game.next_question())
   match game.phase {
-    _ if not session.has_begun => kitchen.draw(pen, frame, demo.lesson, session.demo_cue, seconds)
+    _ if not session.has_begun => kitchen.draw(pen, frame, demo.showcase, session.demo_cue, seconds)
     :watching => kitchen.draw(pen, frame, game.routine, game.routine_cue(), seconds)
     :stopped | :guessing => kitchen.draw(pen, frame, game.routine, still, seconds)
     :counting(guess) => {

@@ -5,7 +5,7 @@ import ./helpers/measuring { screens }
 import ./helpers/player {
   guess_and_skip, open_small_tab, play_to_review, slide_to, start_game, watch, watch_closely,
 }
-import ./helpers/reloading { has_plain_welcome, offers, resume }
+import ./helpers/reloading { has_plain_welcome, offers, open_kept }
 import ./helpers/sights { out_of_sight, play_in_sight }
 import ./rules/game { kept_at }
 import ./rules/samples { with_cuts, with_thirds }
@@ -18,7 +18,7 @@ fn is_warned(tab: BrowserTab) -> Bool { tab.has_text(css("body"), warning) }
 
 // The storage fills up during the second bowl, which is then played to its review.
 fn unsaved_review() -> BrowserTab {
-  tab = resume(kept_at(:guessing, [with_cuts(100)], with_thirds(5)), 2)
+  tab = open_kept(kept_at(:guessing, [with_cuts(100)], with_thirds(5)), 2)
   expect not is_warned(tab)
   tab.set_storage_full(true)
   guess_and_skip(tab, 300)

@@ -31,7 +31,7 @@ data Shot {
   guess: Int,
 }
 
-data Label { text: Text, center: Point, size: F64 }
+data SheafLabel { text: Text, center: Point, size: F64 }
 
 pub fn draw(pen: Pen, frame: Frame, total: Strands, guess: Strands, elapsed: Int, is_calm: Bool) {
   nest = sheaves.nested_firsts(total)
@@ -108,15 +108,15 @@ fn Shot.draw_sheaf(self, pen: Pen, sheaf: Sheaf) {
 
 // A label that's wider than its sheaf could reach its neighbor's, so a full sheaf then has a short
 // one. Only the last part can be less than full, and that has every digit.
-fn Shot.labels(self, parts: [Sheaf], width_of: fn(Str, F64) -> F64) -> List<Label> {
-  var found = List<Label>()
+fn Shot.labels(self, parts: [Sheaf], width_of: fn(Str, F64) -> F64) -> List<SheafLabel> {
+  var found = List<SheafLabel>()
   for part in parts {
     if @shade_of(part) == :uncounted { continue }
     (center, radius) = @locate(part) else continue
     (digits, size) = (part.strands.with_commas(), (radius * 0.24).clamp(11.0, 22.0))
     is_short = part.strands == parts[0].strands and width_of(digits, size) > 2.0 * radius
     text = if is_short { axis.short(part.strands) } else { digits }
-    found.push(Label { text, center: center.plus(at(0.0, radius)), size })
+    found.push(SheafLabel { text, center: center.plus(at(0.0, radius)), size })
   }
 
   found

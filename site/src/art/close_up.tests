@@ -19,7 +19,7 @@ fn pill_width(text: Str, size: F64, digit: F64) -> F64 {
   size * (1.0 + digit * widths.sum())
 }
 
-fn around(label: Label, width: F64, height: F64) -> Area {
+fn around(label: SheafLabel, width: F64, height: F64) -> Area {
   Area { corner: label.center.minus(at(width, height).times(0.5)), width, height }
 }
 

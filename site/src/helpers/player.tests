@@ -1,6 +1,6 @@
 // Helpers that play the page as a person would, knowing only what it shows.
 import test_tabs { BrowserTab, css, open_tab, wait }
-import ../rules/scale { stops }
+import ../rules/scale
 
 // The moves that were called out, and the strands in hand and on the tray before the first and
 // after each. `move_time` is the milliseconds that all the moves took, to within a frame. In a
@@ -96,12 +96,12 @@ fn Seen.follow(edit self, call: Str) {
 
 // The lowest guess on the scale that reaches this count.
 pub fn rounded_up(count: Int) -> Int {
-  stops.first_where(strands => strands >= count) else panic("{count} is off the scale")
+  scale.guesses.first_where(strands => strands >= count) else panic("{count} is off the scale")
 }
 
 // The highest guess on the scale that's short of this count.
 pub fn just_under(count: Int) -> Int {
-  stops.last_where(strands => strands < count) else panic("no guess is under {count}")
+  scale.guesses.last_where(strands => strands < count) else panic("no guess is under {count}")
 }
 
 // A guess that scores 100 for this count, or else 0.
@@ -110,7 +110,8 @@ pub fn all_or_nothing(count: Int, is_right: Bool) -> Int {
 }
 
 pub fn slide_to(tab: BrowserTab, strands: Int) {
-  position = stops.find_where(found => found == strands) else panic("the scale has no {strands}")
+  position =
+    scale.guesses.find_where(found => found == strands) else panic("the scale has no {strands}")
   tab.type("Your guess", "{position}")
 }
 

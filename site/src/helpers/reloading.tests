@@ -17,22 +17,22 @@ pub fn has_plain_welcome(tab: BrowserTab) -> Bool {
     and tab.is_focused("Start cooking")
 }
 
-pub fn reload_and_go_back(tab: BrowserTab, bowl: Int) {
+pub fn reload_and_resume(tab: BrowserTab, bowl: Int) {
   tab.reload()
   expect offers(tab, bowl)
   tab.click("Back to bowl {bowl}")
 }
 
-// Opens a tab, and goes back to a game that it has kept.
-pub fn resume(kept: Str, bowl: Int) -> BrowserTab {
+// Opens a tab, and resumes a game that it has kept.
+pub fn open_kept(kept: Str, bowl: Int) -> BrowserTab {
   tab = open_small_tab()
   tab.store(:session, "game", kept)
-  reload_and_go_back(tab, bowl)
+  reload_and_resume(tab, bowl)
   tab
 }
 
 // Opens a tab at the final question of a game whose first bowl is this one.
-pub fn at_question(bowl: Bowl) -> BrowserTab { resume(kept_at(:guessing, [], bowl), 1) }
+pub fn at_question(bowl: Bowl) -> BrowserTab { open_kept(kept_at(:guessing, [], bowl), 1) }
 
 pub fn is_a_lessons_review(tab: BrowserTab) -> Bool {
   tab.has_text(css(".miss"), "You slipped most")

@@ -84,7 +84,7 @@ pub fn touches(stroke: Stroke, area: Area) -> Bool {
   false
 }
 
-// Halves the stretch until each part is clearly too far away, or is as good as a point.
+// Halves the segment until each part is clearly too far away, or is as good as a point.
 fn passes_within(reach: F64, from: Point, to: Point, area: Area) -> Bool {
   (middle, length) = (from.toward(to, 0.5), to.minus(from).length())
   offset = middle.minus(area.corner)

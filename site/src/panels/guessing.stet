@@ -1,4 +1,4 @@
-import ../rules/scale { stops }
+import ../rules/scale
 import ../session
 
 const marks = [
@@ -8,9 +8,9 @@ const marks = [
 
 pub view Guessing(is_final: Bool) {
   // The slider starts at the bottom every time, where it suggests no answer.
-  var stop = 0
+  var position = 0
   var has_moved = false
-  live strands = stops[@stop]
+  live strands = scale.guesses[@position]
 
   fn lock_in() {
     if not @has_moved { return }
@@ -52,9 +52,9 @@ pub view Guessing(is_final: Bool) {
           aria-describedby="question"
           aria-valuetext="{@strands.with_commas()} strands"
           min="0"
-          max={stops.size - 1}
+          max={scale.guesses.size - 1}
           autofocus
-          value={edit @stop}
+          value={edit @position}
           on.input={@has_moved = true}
           on.keydown.enter.prevent={lock_in()}
         />

@@ -35,7 +35,7 @@ pub view Welcome() {
       </div>
     </div>
     <ul class="moves" aria-label="The moves">
-      for index, move in demo.lesson.moves key index {
+      for index, move in demo.showcase.moves key index {
         <li class.showing={@showing == index}>
           <b>"{move.label} {move.sign}"</b> <small>{move.meaning}</small>
         </li>

@@ -59,9 +59,9 @@ test "a second press doesn't skip the count or the review" {
 
 test "the first three bowls introduce every move" (seed: u32) {
   var game = Game(seed)
-  lessons: List<List<Move>> = [[:fold, :cut], [:fold, :thirds], [:fold, :toss, :join]]
-  for lesson in lessons {
-    expect Move.all.filter(move => game.routine.moves.has(move)) == lesson
+  repertoires: List<List<Move>> = [[:fold, :cut], [:fold, :thirds], [:fold, :toss, :join]]
+  for repertoire in repertoires {
+    expect Move.all.filter(move => game.routine.moves.has(move)) == repertoire
     serve(edit game, 100)
   }
 }

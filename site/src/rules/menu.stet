@@ -27,7 +27,7 @@ pub proof fn each_bowl_is_faster_than_the_last() {
 
 // Each doubling between the lowest target and the highest is equally likely.
 pub fn Course.cook(self, special: Move?, edit rng: Rng) -> Routine {
-  stretch = (F64(@highest) / F64(@lowest)).pow(rng.float())
-  target = (F64(@lowest) * stretch).to_int_clamped(@lowest, @highest)
+  factor = (F64(@highest) / F64(@lowest)).pow(rng.float())
+  target = (F64(@lowest) * factor).to_int_clamped(@lowest, @highest)
   compose.compose(Order { repertoire: @repertoire, target, special }, edit rng)
 }

@@ -7,9 +7,10 @@ const leading_digits = [
   32, 35, 37, 40, 43, 46, 50, 55, 60, 65, 70, 75, 80, 85, 90,
 ]
 
-pub const stops: List<Strands> = list_stops()
+// The guess at each of the slider's positions.
+pub const guesses: List<Strands> = list_guesses()
 
-fn list_stops() -> List<Strands> {
+fn list_guesses() -> List<Strands> {
   var found: List<Strands> = [5, 6, 7, 8, 9]
   for zeros in 0..=5 {
     for digits in leading_digits { found.push(digits * 10.pow(zeros)) }
@@ -21,7 +22,7 @@ fn list_stops() -> List<Strands> {
 
 // How far along the scale a count lies, from 0 to 1.
 pub fn position(count: Int) -> F64 {
-  F64(stops.partition_point(stop => stop < count)) / F64(stops.size - 1)
+  F64(guesses.partition_point(guess => guess < count)) / F64(guesses.size - 1)
 }
 
 pub table in_words(count: Strands) -> Str {

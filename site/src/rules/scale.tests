@@ -1,6 +1,6 @@
 import ./scoring { points }
 
-expect stops.first() == 5 and stops.last() == 10_000_000
+expect guesses.first() == 5 and guesses.last() == 10_000_000
 expect position(5) == 0.0 and position(10_000_000) == 1.0
 expect in_words(999) == "hundreds" and in_words(1000) == "thousands"
 
@@ -18,12 +18,12 @@ test in_words {
   1_000_000 => "millions"
 }
 
-test "the stops rise, and a count between two of them gets full points from one" {
-  for i in 1..stops.size {
-    (low, high) = (stops[i - 1], stops[i])
+test "the guesses rise, and a count between two of them gets full points from one" {
+  for i in 1..guesses.size {
+    (low, high) = (guesses[i - 1], guesses[i])
     expect low < high
 
-    // This is the first count that's too far above the lower stop.
+    // This is the first count that's too far above the lower guess.
     missed = min(low * 10 / 9 + 1, high)
     expect points(low, missed - 1) == 100 and points(high, missed) == 100
   }
@@ -36,7 +36,7 @@ test "each power of ten takes the same length of the scale" {
 
 test "there are 30 round guesses to each power of ten" {
   positions = [0, 1, 5, 20, 30, 35, 44, 49, 65, 95, 104, 120, 143, 155, 176, 185]
-  expect positions.map(at => Int(stops[at])) == [
+  expect positions.map(at => Int(guesses[at])) == [
     5, 6, 10, 32, 70, 100, 200, 300, 1000, 10_000, 20_000, 70_000, 400_000, 1_000_000, 5_000_000,
     10_000_000,
   ]
