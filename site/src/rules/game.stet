@@ -65,23 +65,14 @@ pub type Game {
   // The milliseconds since this phase began.
   pub readonly elapsed: Int = 0,
 }
+  // First come the claims on a game's state, and then those on how its methods change it. Each
+  // half follows the order of "What's proved" in README.md.
+  //
+  // STATE. The later claims rely on this one.
   claim 0 <= @round < courses.size and @elapsed >= 0
-  // Each bowl is scored once, and against the routine that was played.
-  claim if @phase is :reviewing | :finished {
-    @served.size == @round + 1 and @served[@round].routine == @routine
-  } else {
-    @served.size == @round
-  }
-  claim if @special is some(special) {
-    features(@routine, special) and @routine.moves.count(move => move == special) >= 3
-  }
-  claim if @round < 3 { @special is none }
+  // Routines: every one that's served ends on the scale, with more strands than it began with.
   claim is_fit_to_serve(@routine)
   claim every bowl in @served { is_fit_to_serve(bowl.routine) }
-  // A lesson stays a lesson, and an ordinary game never stops.
-  claim every method { @is_lesson == old @is_lesson }
-  claim every bowl in @served { bowl.is_lesson == @is_lesson }
-  claim if not @is_lesson { @answers.is_empty() and @phase != :stopped }
   // A lesson asks at each stop in turn, and the final question waits until none is left.
   claim are_in_order(@answers, @routine)
   claim if @is_lesson { has_each_answer(@answers, @routine, last_answered(@answers)) }
@@ -96,8 +87,28 @@ pub type Game {
       has_each_answer(bowl.answers, bowl.routine, bowl.routine.moves.size)
     }
   }
-  // A routine plays from its opening, goes on from each stop, and is never swapped or hurried. The
-  // game asks a question only after a frame in which the move before it was already over.
+  // An ordinary game never stops.
+  claim if not @is_lesson { @answers.is_empty() and @phase != :stopped }
+  // Bowls and points: each bowl is recorded once, with the routine that was played.
+  claim if @phase is :reviewing | :finished {
+    @served.size == @round + 1 and @served[@round].routine == @routine
+  } else {
+    @served.size == @round
+  }
+  // The bill has seven bowls.
+  claim if @phase == :finished { @served.size == 7 }
+  // A lesson's bowls are all a lesson's, and an ordinary game has none of those.
+  claim every bowl in @served { bowl.is_lesson == @is_lesson }
+  // Misses and specials: the first three bowls have no special.
+  claim if @round < 3 { @special is none }
+  // The special is made at least three times.
+  claim if @special is some(special) {
+    features(@routine, special) and @routine.moves.count(move => move == special) >= 3
+  }
+  //
+  // METHODS.
+  // Routines: each plays from its opening, goes on from each stop, and is never swapped or hurried.
+  // The game asks a question only after a frame in which the move before it was already over.
   claim every method {
     if old @phase != :watching {
       if @phase == :watching { @elapsed == 0 }
@@ -108,6 +119,16 @@ pub type Game {
         and @phase is :stopped | :guessing
         and old @elapsed >= start_of_move(@next_question(), @last_question(), courses[@round].pace)
     }
+  }
+  // A new routine or special comes only after a review.
+  claim every method {
+    if @routine != old @routine or @special != old @special {
+      old @phase == :reviewing and @phase == :watching
+    }
+  }
+  // A stop waits for the player's own answer, however long that takes.
+  claim every method except [answer] {
+    if old @phase == :stopped { @phase == :stopped }
   }
   // Leaving a stop adds one answer, which stays until the next bowl begins with none.
   claim every method {
@@ -121,11 +142,15 @@ pub type Game {
       @answers == old @answers
     }
   }
-  // A bowl that's been recorded is never changed or removed.
-  claim every method {
-    @served.size >= old @served.size and @served[..old @served.size] == old @served
+  // Bowls and points: no phase is skipped or gone back to, so nobody gets a second look or a second
+  // guess.
+  claim every method { @phase == old @phase or comes_next(old @phase, @phase) }
+  // The final question waits for the player's own guess.
+  claim every method except [guess] {
+    if old @phase == :guessing { @phase == :guessing }
   }
   // A guess that's locked in stays so, until it's recorded with the routine that it was for.
+  // Nothing else touches the record, so a bowl is never changed or removed.
   claim every method {
     if old @phase is :counting(guess) and @phase != old @phase {
       @served
@@ -135,28 +160,14 @@ pub type Game {
       @served == old @served
     }
   }
-  // A new routine or special comes only after a review, and the bill only after the seventh.
-  claim every method {
-    if @routine != old @routine or @special != old @special {
-      old @phase == :reviewing and @phase == :watching
-    }
-  }
-  claim if @phase == :finished { @served.size == 7 }
-  // No phase is skipped or gone back to, so nobody gets a second look or a second guess.
-  claim every method { @phase == old @phase or comes_next(old @phase, @phase) }
-  // The question waits for the player's own guess, however long that takes.
-  claim every method except [guess] {
-    if old @phase == :guessing { @phase == :guessing }
-  }
-  claim every method except [answer] {
-    if old @phase == :stopped { @phase == :stopped }
-  }
-  // After the tasting, each bowl's special comes from the player's troubles.
+  // A lesson stays a lesson.
+  claim every method { @is_lesson == old @is_lesson }
+  // Misses and specials: after the tasting, each bowl's special comes from the player's troubles.
   claim every method {
     if @round != old @round and @round >= 3 { @special == next_special(@served, old @special) }
   }
 
-// The reader tests the claims above, so it refuses a game that breaks one.
+// The reader tests the claims on the state, so it refuses a game that breaks one.
 Game is Json { is_saved = true }
 
 pub fn Game.new(seed: Int, is_lesson: Bool = false) -> Game {
