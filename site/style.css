@@ -24,9 +24,6 @@ button.icon { width: 2.75rem; padding: 0; background: none; color: var(--faint);
 button:enabled:hover { filter: brightness(1.12); }
 button.primary { background: var(--truth); color: var(--night); font-weight: 700; padding-inline: 1.6rem; }
 
-dialog { --row-background: var(--panel); width: 34rem; background: var(--panel); color: var(--dough); }
-dialog th { background: var(--panel); }
-
 .muted { color: var(--faint); }
 .truth { color: var(--truth); }
 .gut { color: var(--gut); }
@@ -46,11 +43,5 @@ dialog th { background: var(--panel); }
   h2 { font-size: 1.35rem; }
   .spread { flex-direction: column; align-items: stretch; }
   .figure { font-size: min(2.6rem, 13vw); }
-  dialog { max-width: calc(100% - 16px); padding: 1rem 12px; }
-
-  /* The table reaches into the dialog's padding, by an amount that would grow with the text. */
-  dialog :has(> table) { margin-inline: -10px; padding-inline: 10px; }
-  dialog :is(th, td) { padding-inline: 3px !important; font-size: min(0.8rem, 4vw); }
-  dialog td { white-space: normal; }
   .buttons > button { flex: 1 1 auto; padding-inline: 0.5rem; }
 }

@@ -42,7 +42,10 @@ main {
   background: var(--panel);
 }
 
-/* Every panel fits this height, so that the picture above doesn't jump between them. */
+/*
+  On a wide screen, every panel fits this height, so the picture above doesn't jump between them. On
+  a narrower one, a panel that needs more grows, as the welcome and the bill do at 768 pixels.
+*/
 .dock {
   display: grid;
   grid-template-columns: minmax(0, 1fr);
@@ -60,9 +63,6 @@ main {
   .bowls { flex: 1; gap: 3px; }
   .bowls li { flex: 1; width: auto; max-width: 2.67em; }
   .dock { min-height: 18.75rem; padding: 0.9rem 16px; }
-
-  /* The warning above would push centered words out of sight. */
-  .dock.warned { align-content: start; }
 }
 
 /* A short window shows just the top of the panel below the picture, so its words start there. */

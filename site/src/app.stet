@@ -1,6 +1,5 @@
 import widgets/toasts
 import ./audience { Audience, NoAudience }
-import ./keeping
 import ./panels/bill { Bill }
 import ./panels/counting { Counting }
 import ./panels/guessing { Guessing }
@@ -23,7 +22,7 @@ view Page() {
     </header>
     <main>
       <Stage/>
-      <section class="dock" class.warned={keeping.is_unsaved} tabindex="-1">
+      <section class="dock" tabindex="-1">
         if session.has_begun { <Panel/> } else { <Welcome/> }
       </section>
     </main>

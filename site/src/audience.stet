@@ -1,4 +1,6 @@
-// A test can't read words off a canvas or hear a note, so the page also tells this port of them.
+// A test can't read words off a canvas, tell which of them cover a line or a dot, or hear a note.
+// So the page also tells this port of the words, backings, lines and dots that it draws, and of the
+// notes that it plays.
 import ./art/geometry { Area, Point }
 
 // `area` is what the letters fill. It and `place` are as the pen has them, before any zoom or turn.

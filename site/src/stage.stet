@@ -1,4 +1,5 @@
-// The canvas, and which picture it shows in each phase of the game.
+// The canvas, which picture it shows in each phase of the game, and the warning under it that a
+// game isn't saved.
 import browser
 import ./demo
 import ./keeping
@@ -39,7 +40,9 @@ pub view Stage() {
     </div>
     // This is part of the stage, so that it's in sight along with the picture or with the panel.
     <div role="status">
-      if keeping.is_unsaved { <p>"This game isn't saved. A reload would lose it."</p> }
+      if keeping.is_unsaved {
+        <p class="unsaved">"This game isn't saved. A reload would lose it."</p>
+      }
     </div>
   </div>
 }

@@ -89,7 +89,7 @@ test "the warning is in sight, and so is all that would be without it, whatever 
   tab = start_game()
   tab.set_storage_full(true)
   wait(2500ms)
-  line = css("#stage p")
+  line = css(".unsaved")
   for screen in screens {
     tab.resize(screen.0, screen.1)
     tab.reload()
