@@ -154,7 +154,7 @@ test "each tab keeps its own game, and a new one has none" {
   expect has_plain_welcome(second)
   second.click("Take a lesson")
   _ = watch_lesson(second, _ => 100)
-  guess_and_skip(second, 185)
+  guess_and_skip(second, 10_000_000)
   reviews = [first.screen(), second.screen()]
   for tab in [first, second] { tab.reload() }
   expect offers(first, 2) and offers(second, 1)
